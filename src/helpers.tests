@@ -1,5 +1,6 @@
 import time
-import ./terms { Terms }
+import ./book { Book, Dates }
+import ./terms { Packs, Quantity, Terms }
 
 pub fn date(text: Str) -> time.Date { time.Date.parse(text) else panic("that isn't a date") }
 
@@ -20,3 +21,23 @@ pub fn sample_terms() -> Terms {
     opening_stock: 0,
   }
 }
+
+// A day of the sample agreement, counted in weeks and days from its start.
+pub fn in_week(week: Int, day: Int = 0) -> Dates {
+  effective = sample_terms().start.plus_days(7 * week + day) else panic("that isn't a date")
+  Dates { effective, entered: effective }
+}
+
+// The same demand in every week of the sample agreement from `first` on.
+pub fn steady(quantity: Quantity, first: Int = 0) -> List<Quantity?> {
+  List.filled_by(8, week => if week >= first { some(quantity) } else { none })
+}
+
+// The sample agreement, with a first release of ten packs a week.
+pub fn sample_book() -> Book {
+  var book = Book.new(sample_terms())
+  book.issue(in_week(0), steady(100))
+  book
+}
+
+pub fn last_packs(book: Book) -> List<Packs> { book.releases[book.releases.size - 1].packs }

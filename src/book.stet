@@ -1,0 +1,127 @@
+// The book of one agreement: its terms, and every schedule that was released under them.
+
+import time
+import ./planner { Allowance }
+import ./terms { Packs, Quantity, Terms, Week }
+
+// The date that a release carries, and the day on which it was really entered.
+pub data Dates { effective: time.Date, entered: time.Date }
+
+pub data Release {
+  dates: Dates,
+  week: Week,
+  baseline: Size,          // The index of the release that stood when this one's week began.
+  packs: List<Packs>,      // For each week of the agreement, including those that are past.
+  demand: List<Quantity>,  // Likewise.
+}
+
+// The claims are also tested whenever a book is read, so they aren't worded with the code's
+// helpers.
+pub type Book { pub readonly terms: Terms, pub readonly releases: List<Release> }
+  claim every release in @releases { is_complete(@terms, release) }
+  claim every at in 0..@releases.size { has_right_baseline(@releases, at) }
+  claim every at in 1..@releases.size { keeps_frozen(@terms, @releases[at - 1], @releases[at]) }
+  claim every at in 1..@releases.size {
+    keeps_percentage(@terms, @releases[@releases[at].baseline], @releases[at - 1], @releases[at])
+  }
+
+fn is_complete(terms: Terms, release: Release) -> Bool {
+  release.packs.size == terms.weeks
+    and release.demand.size == terms.weeks
+    and release.week == terms.week_of(release.dates.effective)
+}
+
+// The baseline is the last release of an earlier week, or else the very first release.
+fn has_right_baseline(releases: [Release], at: Size) -> Bool {
+  release = releases.get(at) else return false
+  if at == 0 { return release.baseline == 0 }
+
+  release.baseline < at
+    and releases[at - 1].week <= release.week
+    and releases[release.baseline + 1].week == release.week
+    and (release.baseline == 0 or releases[release.baseline].week < release.week)
+}
+
+fn keeps_frozen(terms: Terms, before: Release, after: Release) -> Bool {
+  every week, packs in after.packs {
+    week >= after.week + terms.frozen_weeks or before.packs.get(week) == packs
+  }
+}
+
+fn keeps_percentage(terms: Terms, baseline: Release, before: Release, after: Release) -> Bool {
+  every week, packs in after.packs {
+    week >= after.week + terms.frozen_weeks + terms.flexible_weeks
+      or before.packs.get(week) == packs
+      or (baseline.packs.get(week) is some(was)
+        and (packs - was).abs() * 100 <= was * terms.percent)
+  }
+}
+
+pub type Refusal = before_last_release(last: time.Date)
+
+pub fn Book.new(terms: Terms) -> Book { Book { terms, releases: [] } }
+
+// Releases the next schedule. `fresh` has the demand for each week that the factory listed.
+pub fn Book.issue(edit self, dates: Dates, fresh: [Quantity?]) {
+  require fresh.size == @terms.weeks
+  claim @terms == old @terms and @releases.starts_with(old @releases)
+  claim if fails { @releases == old @releases }
+
+  now = @week_for(dates)
+  demand = @updated_demand(fresh, now)
+  packs = planner.plan(@allowances(now), needed_packs(@terms, demand))
+  @releases.push(Release { dates, week: now, baseline: @baseline(now), packs, demand })
+}
+
+// Going back to an earlier week would thaw quantities that have since been frozen.
+fn Book.week_for(self, dates: Dates) -> Week {
+  if @releases.last() is some(last)
+      and dates.effective.day_number() < last.dates.effective.day_number() {
+    fail Refusal.before_last_release(last.dates.effective)
+  }
+
+  @terms.week_of(dates.effective)
+}
+
+// Reruns within a week share one baseline, so that their changes can't compound.
+fn Book.baseline(self, now: Week) -> Size {
+  last = @releases.last() else return 0
+  if last.week == now { last.baseline } else { @releases.size - 1 }
+}
+
+fn Book.allowances(self, now: Week) -> List<Allowance> {
+  List.filled_by(@terms.weeks, week => @allowance(week, now))
+}
+
+fn Book.allowance(self, week: Week, now: Week) -> Allowance {
+  require @terms.has_week(week)
+
+  // Nothing has been promised before the first release.
+  last = @releases.last()
+    else return if week < now { Allowance.exactly(0) } else { Allowance.unlimited() }
+
+  match @terms.zone(week, now) {
+    :past | :frozen => Allowance.exactly(last.packs[week])
+    :flexible => Allowance.around(@releases[@baseline(now)].packs[week], @terms.percent)
+    :forecast => Allowance.unlimited()
+  }
+}
+
+// A past week that isn't listed keeps its demand, since those parts were used.
+fn Book.updated_demand(self, fresh: [Quantity?], now: Week) -> List<Quantity> {
+  require fresh.size == @terms.weeks
+
+  List.filled_by(@terms.weeks, week => {
+    fresh[week]
+      else if week < now and @releases.last() is some(last) { last.demand[week] } else { 0 }
+  })
+}
+
+// Returns how many packs have to have been called off by each week, counted from the start.
+fn needed_packs(terms: Terms, demand: [Quantity]) -> List<Packs> {
+  require demand.size == terms.weeks
+
+  List.filled_by(terms.weeks, week => {
+    max(demand[..week + 1].sum() - terms.opening_stock, 0).ceil_div(terms.pack_size)
+  })
+}

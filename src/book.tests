@@ -1,0 +1,69 @@
+import ./helpers { in_week, last_packs, sample_book, sample_terms, steady }
+
+test "the first release rounds the running total up to whole packs, after the opening stock" {
+  var book = Book.new(Terms { ..sample_terms(), opening_stock: 30 })
+  book.issue(in_week(0), steady(25))
+  expect last_packs(book) == [0, 2, 3, 2, 3, 2, 3, 2]
+}
+
+test "a first release that comes late asks for nothing in the past" {
+  var book = Book.new(sample_terms())
+  book.issue(in_week(2), steady(100, first: 1))
+  expect last_packs(book) == [0, 0, 20, 10, 10, 10, 10, 10]
+}
+
+test "when demand rises, frozen weeks stay, flexible ones rise 20% and a forecast catches up" {
+  var book = sample_book()
+  book.issue(in_week(1), steady(150, first: 1))
+  expect last_packs(book) == [10, 10, 10, 12, 12, 12, 34, 15]
+}
+
+test "when demand vanishes, only the forecast goes with it" {
+  var book = sample_book()
+  book.issue(in_week(1), steady(0, first: 1))
+  expect last_packs(book) == [10, 10, 10, 8, 8, 8, 0, 0]
+}
+
+test "reruns within a week don't compound, but the next week brings a new allowance" {
+  var book = sample_book()
+  for day in 0..7 {
+    book.issue(in_week(1, day), steady(500 + day, first: 1))
+    expect last_packs(book)[..6] == [10, 10, 10, 12, 12, 12]
+  }
+
+  book.issue(in_week(2), steady(500, first: 2))
+  expect last_packs(book)[..6] == [10, 10, 10, 12, 14, 14]
+}
+
+test "reruns in the first week are measured against the first release" {
+  var book = sample_book()
+  for demand in [500, 600] { book.issue(in_week(0), steady(demand)) }
+  expect last_packs(book)[..5] == [10, 10, 12, 12, 12]
+  book.issue(in_week(0, 6), steady(0))
+  expect last_packs(book)[..5] == [10, 10, 8, 8, 8]
+}
+
+test "skipped weeks don't save up their allowances" {
+  var book = sample_book()
+  book.issue(in_week(3), steady(500, first: 3))
+  expect last_packs(book) == [10, 10, 10, 10, 10, 12, 12, 12]
+}
+
+test "past demand is kept unless it's listed again" {
+  var book = sample_book()
+  book.issue(in_week(2), [none, 70, none, 40, none, none, none, none])
+  expect book.releases[1].demand == [100, 70, 0, 40, 0, 0, 0, 0]
+}
+
+test "a release can't be dated before the last one" {
+  var book = sample_book()
+  book.issue(in_week(1, 3), steady(100))
+  expect book.issue(in_week(1, 2), steady(100)) fails :before_last_release(_)
+  expect book.releases.size == 2
+}
+
+test "after the agreement has ended, nothing changes" {
+  var book = sample_book()
+  book.issue(in_week(5000), steady(900))
+  expect last_packs(book) == last_packs(sample_book())
+}
