@@ -2,15 +2,19 @@
 
 import time
 import ./planner { Allowance }
-import ./terms { Packs, Quantity, Terms, Week }
+import ./terms { Name, Packs, Quantity, Terms, Week }
 
 // The date that a release carries, and the day on which it was really entered.
 pub data Dates { effective: time.Date, entered: time.Date }
+
+// The supplier's consent to change one week. The reference says where that's written down.
+pub data Agreement { week: Week, reference: Name }
 
 pub data Release {
   dates: Dates,
   week: Week,
   baseline: Size,          // The index of the release that stood when this one's week began.
+  agreement: Agreement?,   // None for a release that was planned from demand.
   packs: List<Packs>,      // For each week of the agreement, including those that are past.
   demand: List<Quantity>,  // Likewise.
 }
@@ -44,7 +48,9 @@ fn has_right_baseline(releases: [Release], at: Size) -> Bool {
 
 fn keeps_frozen(terms: Terms, before: Release, after: Release) -> Bool {
   every week, packs in after.packs {
-    week >= after.week + terms.frozen_weeks or before.packs.get(week) == packs
+    week >= after.week + terms.frozen_weeks
+      or before.packs.get(week) == packs
+      or after.agreement?.week == week
   }
 }
 
@@ -52,12 +58,18 @@ fn keeps_percentage(terms: Terms, baseline: Release, before: Release, after: Rel
   every week, packs in after.packs {
     week >= after.week + terms.frozen_weeks + terms.flexible_weeks
       or before.packs.get(week) == packs
+      or after.agreement?.week == week
       or (baseline.packs.get(week) is some(was)
         and (packs - was).abs() * 100 <= was * terms.percent)
   }
 }
 
-pub type Refusal = before_last_release(last: time.Date)
+pub type Refusal =
+  | before_last_release(last: time.Date)
+  | nothing_issued
+  | outside_agreement(day: time.Date)
+  | only_a_forecast(day: time.Date)
+  | not_whole_packs(pack_size: Int)
 
 pub fn Book.new(terms: Terms) -> Book { Book { terms, releases: [] } }
 
@@ -66,11 +78,42 @@ pub fn Book.issue(edit self, dates: Dates, fresh: [Quantity?]) {
   require fresh.size == @terms.weeks
   claim @terms == old @terms and @releases.starts_with(old @releases)
   claim if fails { @releases == old @releases }
+  claim every release in @releases[(old @releases).size..] { release.agreement is none }
 
   now = @week_for(dates)
   demand = @updated_demand(fresh, now)
   packs = planner.plan(@allowances(now), needed_packs(@terms, demand))
-  @releases.push(Release { dates, week: now, baseline: @baseline(now), packs, demand })
+  @releases.push(Release {
+    dates,
+    week: now,
+    baseline: @baseline(now),
+    agreement: none,
+    packs,
+    demand,
+  })
+}
+
+// Releases the last schedule again, with an agreed quantity for the week that `day` is in.
+pub fn Book.agree(edit self, dates: Dates, day: time.Date, quantity: Quantity, reference: Name) {
+  claim @terms == old @terms and @releases.starts_with(old @releases)
+  claim if fails { @releases == old @releases }
+  claim if succeeds {
+    @releases.last() is some(last)
+      and last.agreement == Agreement { week: @terms.week_of(day), reference }
+      and last.packs[@terms.week_of(day)] * @terms.pack_size == quantity
+  }
+
+  now = @week_for(dates)
+  week = @terms.week_of(day)
+  last = @releases.last() else fail Refusal.nothing_issued
+  if not @terms.has_week(week) { fail Refusal.outside_agreement(day) }
+  if @terms.zone(week, now) is :forecast { fail Refusal.only_a_forecast(day) }
+  if quantity % @terms.pack_size != 0 { fail Refusal.not_whole_packs(@terms.pack_size) }
+
+  var packs = last.packs
+  packs[week] = quantity / @terms.pack_size
+  agreement = Agreement { week, reference }
+  @releases.push(Release { ..last, dates, week: now, baseline: @baseline(now), agreement, packs })
 }
 
 // Going back to an earlier week would thaw quantities that have since been frozen.
@@ -102,9 +145,15 @@ fn Book.allowance(self, week: Week, now: Week) -> Allowance {
 
   match @terms.zone(week, now) {
     :past | :frozen => Allowance.exactly(last.packs[week])
+    :flexible if @was_just_agreed(week, now) => Allowance.exactly(last.packs[week])
     :flexible => Allowance.around(@releases[@baseline(now)].packs[week], @terms.percent)
     :forecast => Allowance.unlimited()
   }
+}
+
+// An agreed quantity holds for the rest of the current week, and is then the next baseline.
+fn Book.was_just_agreed(self, week: Week, now: Week) -> Bool {
+  @releases.any(release => release.week == now and release.agreement?.week == week)
 }
 
 // A past week that isn't listed keeps its demand, since those parts were used.

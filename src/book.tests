@@ -67,3 +67,40 @@ test "after the agreement has ended, nothing changes" {
   book.issue(in_week(5000), steady(900))
   expect last_packs(book) == last_packs(sample_book())
 }
+
+fn day_in(week: Int) -> time.Date { in_week(week, 2).effective }
+
+test "an agreement changes one frozen week, and later plans keep it" {
+  var book = sample_book()
+  book.agree(in_week(1), day_in(2), 30, "mail 17")
+  expect last_packs(book) == [10, 10, 3, 10, 10, 10, 10, 10]
+  expect book.releases[1].agreement == Agreement { week: 2, reference: "mail 17" }
+  book.issue(in_week(1), steady(100))
+  expect last_packs(book) == [10, 10, 3, 12, 12, 12, 11, 10]
+}
+
+test "an agreed flexible week holds until the next week, and then moves from there" {
+  var book = sample_book()
+  book.agree(in_week(0), day_in(4), 200, "mail 18")
+  book.issue(in_week(0, 6), steady(900))
+  expect last_packs(book)[..5] == [10, 10, 12, 12, 20]
+  book.issue(in_week(1), steady(900))
+  expect last_packs(book)[..5] == [10, 10, 12, 14, 24]
+}
+
+test "an agreement between two runs doesn't renew the other weeks' allowances" {
+  var book = sample_book()
+  book.issue(in_week(1), steady(900))
+  book.agree(in_week(1), day_in(1), 0, "mail 19")
+  book.issue(in_week(1), steady(900))
+  expect last_packs(book)[..6] == [10, 0, 10, 12, 12, 12]
+}
+
+test "an agreement is refused where it makes no sense" {
+  var empty = Book.new(sample_terms()), book = sample_book()
+  expect empty.agree(in_week(0), day_in(0), 10, "x") fails :nothing_issued
+  expect book.agree(in_week(-1), day_in(0), 10, "x") fails :before_last_release(_)
+  expect book.agree(in_week(0), day_in(each(-1, 8)), 10, "x") fails :outside_agreement(_)
+  expect book.agree(in_week(0), day_in(5), 10, "x") fails :only_a_forecast(_)
+  expect book.agree(in_week(0), day_in(1), 15, "x") fails :not_whole_packs(10)
+}
