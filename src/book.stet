@@ -1,8 +1,9 @@
 // The book of one agreement: its terms, and every schedule that was released under them.
 
 import time
+import ./ledger { Ledger, Receipt }
 import ./planner { Allowance }
-import ./terms { Name, Packs, Quantity, Terms, Week }
+import ./terms { Name, Packs, Quantity, Received, Terms, Week }
 
 // The date that a release carries, and the day on which it was really entered.
 pub data Dates { effective: time.Date, entered: time.Date }
@@ -17,11 +18,18 @@ pub data Release {
   agreement: Agreement?,   // None for a release that was planned from demand.
   packs: List<Packs>,      // For each week of the agreement, including those that are past.
   demand: List<Quantity>,  // Likewise.
+  received: Received,      // Since the agreement began.
 }
 
 // The claims are also tested whenever a book is read, so they aren't worded with the code's
 // helpers.
-pub type Book { pub readonly terms: Terms, pub readonly releases: List<Release> }
+pub type Book {
+  pub readonly terms: Terms,
+  pub readonly releases: List<Release>,
+  pub readonly ledger: Ledger,
+}
+  claim (@releases.last()?.received else 0)
+    == @ledger.deliveries.values().sum(each => each.quantity)
   claim every release in @releases { is_complete(@terms, release) }
   claim every at in 0..@releases.size { has_right_baseline(@releases, at) }
   claim every at in 1..@releases.size { keeps_frozen(@terms, @releases[at - 1], @releases[at]) }
@@ -71,18 +79,22 @@ pub type Refusal =
   | only_a_forecast(day: time.Date)
   | not_whole_packs(pack_size: Int)
 
-pub fn Book.new(terms: Terms) -> Book { Book { terms, releases: [] } }
+pub fn Book.new(terms: Terms) -> Book { Book { terms, releases: [], ledger: Ledger {} } }
 
 // Releases the next schedule. `fresh` has the demand for each week that the factory listed.
-pub fn Book.issue(edit self, dates: Dates, fresh: [Quantity?]) {
+pub fn Book.issue(edit self, dates: Dates, fresh: [Quantity?], receipts: [Receipt] = []) {
   require fresh.size == @terms.weeks
   claim @terms == old @terms and @releases.starts_with(old @releases)
-  claim if fails { @releases == old @releases }
+  claim if fails { identical(self, old self) }
   claim every release in @releases[(old @releases).size..] { release.agreement is none }
 
   now = @week_for(dates)
+  updated = @ledger.including(receipts, @earliest_delivery(dates), dates.effective)
+  total = updated.total()
+  if total < 0 { fail ledger.Problem.negative_total }
+  received = Received.of(total) else panic("a billion receipts don't fit in memory")
   demand = @updated_demand(fresh, now)
-  packs = planner.plan(@allowances(now), needed_packs(@terms, demand))
+  packs = planner.plan(@allowances(now), needed_packs(@terms, demand, received))
   @releases.push(Release {
     dates,
     week: now,
@@ -90,13 +102,16 @@ pub fn Book.issue(edit self, dates: Dates, fresh: [Quantity?]) {
     agreement: none,
     packs,
     demand,
+    received,
   })
+
+  @ledger = updated
 }
 
 // Releases the last schedule again, with an agreed quantity for the week that `day` is in.
 pub fn Book.agree(edit self, dates: Dates, day: time.Date, quantity: Quantity, reference: Name) {
   claim @terms == old @terms and @releases.starts_with(old @releases)
-  claim if fails { @releases == old @releases }
+  claim if fails { identical(self, old self) }
   claim if succeeds {
     @releases.last() is some(last)
       and last.agreement == Agreement { week: @terms.week_of(day), reference }
@@ -124,6 +139,12 @@ fn Book.week_for(self, dates: Dates) -> Week {
   }
 
   @terms.week_of(dates.effective)
+}
+
+// A receipt from before both the agreement and its first release belongs to some other order.
+fn Book.earliest_delivery(self, dates: Dates) -> time.Date {
+  first = @releases.first()?.dates.effective else dates.effective
+  if first < @terms.start { first } else { @terms.start }
 }
 
 // Reruns within a week share one baseline, so that their changes can't compound.
@@ -167,10 +188,14 @@ fn Book.updated_demand(self, fresh: [Quantity?], now: Week) -> List<Quantity> {
 }
 
 // Returns how many packs have to have been called off by each week, counted from the start.
-fn needed_packs(terms: Terms, demand: [Quantity]) -> List<Packs> {
+fn needed_packs(terms: Terms, demand: [Quantity], received: Received) -> List<Packs> {
   require demand.size == terms.weeks
 
   List.filled_by(terms.weeks, week => {
-    max(demand[..week + 1].sum() - terms.opening_stock, 0).ceil_div(terms.pack_size)
+    parts = max(demand[..week + 1].sum() - terms.opening_stock, 0)
+    packs = parts.ceil_div(terms.pack_size)
+
+    // Where what has arrived is enough, rounding up mustn't ask for more than that.
+    if parts <= received { min(packs, received / terms.pack_size) } else { packs }
   })
 }

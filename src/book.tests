@@ -1,4 +1,4 @@
-import ./helpers { in_week, last_packs, sample_book, sample_terms, steady }
+import ./helpers { in_week, last_packs, receipt, sample_book, sample_terms, steady }
 
 test "the first release rounds the running total up to whole packs, after the opening stock" {
   var book = Book.new(Terms { ..sample_terms(), opening_stock: 30 })
@@ -103,4 +103,28 @@ test "an agreement is refused where it makes no sense" {
   expect book.agree(in_week(0), day_in(each(-1, 8)), 10, "x") fails :outside_agreement(_)
   expect book.agree(in_week(0), day_in(5), 10, "x") fails :only_a_forecast(_)
   expect book.agree(in_week(0), day_in(1), 15, "x") fails :not_whole_packs(10)
+}
+
+test "a backlog is still owed, so it isn't ordered again" {
+  var book = sample_book()
+  book.issue(in_week(2), steady(100), [receipt("A", "2026-01-07", 100)])
+  expect last_packs(book) == last_packs(sample_book())
+  expect book.releases[1].received == 100
+}
+
+test "a broken pack that covers the demand isn't topped up" {
+  var book = Book.new(sample_terms())
+  book.issue(in_week(0), steady(3), [receipt("A", "2026-01-05", 25)])
+  expect last_packs(book) == [1, 0, 0, 1, 0, 0, 0, 0]
+}
+
+test "a delivery may come before the start, but not before the first release" {
+  var book = Book.new(sample_terms())
+  book.issue(in_week(-1), steady(100))
+  expect book.issue(in_week(0), steady(100), [receipt("A", "2025-12-28", 5)]) fails :too_early(
+    "A",
+    _,
+  )
+  book.issue(in_week(0), steady(100), [receipt("A", "2025-12-29", 5)])
+  expect book.issue(in_week(0), steady(100), [receipt("B", "2026-01-05", -6)]) fails :negative_total
 }

@@ -1,8 +1,13 @@
 import time
 import ./book { Book, Dates }
-import ./terms { Packs, Quantity, Terms }
+import ./ledger { Movement, Receipt }
+import ./terms { Name, Packs, Quantity, Terms }
 
 pub fn date(text: Str) -> time.Date { time.Date.parse(text) else panic("that isn't a date") }
+
+pub fn receipt(note: Name, day: Str, quantity: Movement) -> Receipt {
+  Receipt { note, date: date(day), quantity }
+}
 
 // Eight weeks from a Monday: two are frozen, and the next three may move by 20%.
 pub fn sample_terms() -> Terms {

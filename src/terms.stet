@@ -9,6 +9,7 @@ pub const max_packs = max_weeks * max_quantity  // A year's demand can fall due 
 
 pub type Quantity = Int where 0 <= it <= max_quantity
 pub type Packs = Int where 0 <= it <= max_packs
+pub type Received = Int where 0 <= it <= max_quantity * max_quantity
 pub type PackSize = Int where 1 <= it <= 1_000_000
 pub type Percent = Int where 0 <= it <= 100
 pub type WeekCount = Int where 0 <= it <= max_weeks

@@ -1,0 +1,64 @@
+// The deliveries that have arrived. Each is kept under its delivery note, so that reading the same
+// receipts again can't count them twice.
+
+import time
+import ./terms { Name, max_quantity }
+
+// A return or a correction is negative.
+pub type Movement = Int where -max_quantity <= it <= max_quantity
+
+pub data Receipt { note: Name, date: time.Date, quantity: Movement }
+pub data Delivery { date: time.Date, quantity: Movement }
+pub data Ledger { deliveries: Map<Text, Delivery> = Map() }
+
+pub type Problem =
+  | repeated_note(note: Text)
+  | changed_note(note: Text, recorded: Delivery)
+  | too_early(note: Text, earliest: time.Date)
+  | too_late(note: Text, latest: time.Date)
+  | negative_total
+
+pub fn Ledger.total(self) -> Int { @deliveries.values().sum(delivery => delivery.quantity) }
+
+// Returns the ledger with these receipts in it, all of which have to be from the given days.
+pub fn Ledger.including(
+  self,
+  receipts: [Receipt],
+  earliest: time.Date,
+  latest: time.Date,
+) -> Ledger {
+  claim if succeeds {
+    every note, delivery in @deliveries { result.deliveries.get(note) == delivery }
+  }
+
+  claim if succeeds {
+    every receipt in receipts {
+      result.deliveries.get(receipt.note)
+        == Delivery { date: receipt.date, quantity: receipt.quantity }
+    }
+  }
+
+  claim if succeeds {
+    every note, _ in result.deliveries {
+      @deliveries.has(note) or any receipt in receipts { receipt.note == note }
+    }
+  }
+
+  var deliveries = @deliveries, listed = Set<Text>()
+  for receipt in receipts {
+    // Two lines with one note might be a mistake or two pallets, and guessing would miscount.
+    if listed.has(receipt.note) { fail Problem.repeated_note(receipt.note) }
+    listed.add(receipt.note)
+    if receipt.date < earliest { fail Problem.too_early(receipt.note, earliest) }
+    if receipt.date > latest { fail Problem.too_late(receipt.note, latest) }
+
+    delivery = Delivery { date: receipt.date, quantity: receipt.quantity }
+    if deliveries.get(receipt.note) is some(recorded) and recorded != delivery {
+      fail Problem.changed_note(receipt.note, recorded)
+    }
+
+    deliveries[receipt.note] = delivery
+  }
+
+  Ledger { deliveries }
+}
