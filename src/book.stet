@@ -3,6 +3,7 @@
 import time
 import ./ledger { Ledger, Receipt }
 import ./planner { Allowance }
+import ./supply
 import ./terms { Name, Packs, Quantity, Received, Terms, Week }
 
 // The date that a release carries, and the day on which it was really entered.
@@ -94,7 +95,7 @@ pub fn Book.issue(edit self, dates: Dates, fresh: [Quantity?], receipts: [Receip
   if total < 0 { fail ledger.Problem.negative_total }
   received = Received.of(total) else panic("a billion receipts don't fit in memory")
   demand = @updated_demand(fresh, now)
-  packs = planner.plan(@allowances(now), needed_packs(@terms, demand, received))
+  packs = supply.best_schedule(@terms, @allowances(now), demand, received)
   @releases.push(Release {
     dates,
     week: now,
@@ -184,18 +185,5 @@ fn Book.updated_demand(self, fresh: [Quantity?], now: Week) -> List<Quantity> {
   List.filled_by(@terms.weeks, week => {
     fresh[week]
       else if week < now and @releases.last() is some(last) { last.demand[week] } else { 0 }
-  })
-}
-
-// Returns how many packs have to have been called off by each week, counted from the start.
-fn needed_packs(terms: Terms, demand: [Quantity], received: Received) -> List<Packs> {
-  require demand.size == terms.weeks
-
-  List.filled_by(terms.weeks, week => {
-    parts = max(demand[..week + 1].sum() - terms.opening_stock, 0)
-    packs = parts.ceil_div(terms.pack_size)
-
-    // Where what has arrived is enough, rounding up mustn't ask for more than that.
-    if parts <= received { min(packs, received / terms.pack_size) } else { packs }
   })
 }

@@ -1,0 +1,139 @@
+// Sets a schedule against receipts and demand: what's still owed, and where the factory runs short.
+
+import ./planner { Allowance, is_allowed }
+import ./terms { PackSize, Packs, Quantity, Received, Terms, WeekCount, max_packs, max_weeks }
+
+pub type Balance = backlog(Int) | level | surplus(Int)
+
+// Returns the parts that are called off in the first `weeks` weeks.
+pub fn called_off(terms: Terms, packs: [Packs], weeks: WeekCount) -> Int {
+  require weeks <= packs.size
+
+  packs[..weeks].sum() * terms.pack_size
+}
+
+pub fn balance(terms: Terms, packs: [Packs], weeks_due: WeekCount, received: Received) -> Balance {
+  require weeks_due <= packs.size
+  spec owed = packs[..weeks_due].sum() * terms.pack_size - received
+  claim match result {
+    :backlog(parts) => parts > 0 and parts == owed
+    :level => owed == 0
+    :surplus(parts) => parts > 0 and parts == -owed
+  }
+
+  due = called_off(terms, packs, weeks_due)
+  if due > received {
+    :backlog(due - received)
+  } else if due < received {
+    :surplus(received - due)
+  } else {
+    :level
+  }
+}
+
+// Returns what's left of each week's quantity, once the receipts have filled the oldest weeks.
+pub fn still_to_deliver(terms: Terms, packs: [Packs], received: Received) -> List<Int> {
+  require packs.size <= max_weeks
+  claim result.size == packs.size
+  claim every week, parts in result { 0 <= parts <= packs[week] * terms.pack_size }
+
+  // Up to any week, the supplier is asked for just what was called off and hasn't arrived.
+  claim every weeks in 0..=packs.size {
+    result[..weeks].sum() == max(packs[..weeks].sum() * terms.pack_size - received, 0)
+  }
+
+  var open = List<Int>(), unused: Int = received
+  for week, count in packs {
+    invariant open.size == week
+    invariant unused == max(received - packs[..week].sum() * terms.pack_size, 0)
+    invariant every weeks in 0..=week {
+      open[..weeks].sum() == max(packs[..weeks].sum() * terms.pack_size - received, 0)
+    }
+
+    filled = min(count * terms.pack_size, unused)
+    open.push(count * terms.pack_size - filled)
+    unused -= filled
+  }
+
+  open
+}
+
+// The stock at the end of a week, if the supplier has caught up by then. A shortage is negative.
+pub spec fn stock_after(
+  terms: Terms,
+  packs: [Packs],
+  demand: [Quantity],
+  received: Int,
+  week: Int,
+) -> Int {
+  require 0 <= week < packs.size and week < demand.size
+
+  delivered = max(packs[..week + 1].sum() * terms.pack_size, received)
+  terms.opening_stock + delivered - demand[..week + 1].sum()
+}
+
+pub fn projected_stock(
+  terms: Terms,
+  packs: [Packs],
+  demand: [Quantity],
+  received: Received,
+) -> List<Int> {
+  require packs.size == demand.size <= max_weeks
+  claim result.size == packs.size
+  claim every week, stock in result { stock == stock_after(terms, packs, demand, received, week) }
+
+  List.filled_by(packs.size, week => {
+    terms.opening_stock
+      + max(called_off(terms, packs, week + 1), received)
+      - demand[..week + 1].sum()
+  })
+}
+
+pub fn best_schedule(
+  terms: Terms,
+  allowances: [Allowance],
+  demand: [Quantity],
+  received: Received,
+) -> List<Packs> {
+  require allowances.size == demand.size <= max_weeks
+  claim is_allowed(result, allowances)
+  claim every week in 0..demand.size {
+    stock_after(terms, result, demand, received, week) >= 0
+      or result[..week + 1].sum() == allowances[..week + 1].sum(each => each.most)
+  }
+
+  needs = List.filled_by(demand.size, week => {
+    needed_packs(demand[..week + 1].sum() - terms.opening_stock, terms.pack_size, received)
+  })
+
+  planner.plan(allowances, needs)
+}
+
+// Wherever the best schedule leaves the factory short, every allowed one leaves it at least as
+// short.
+pub proof fn shortages_are_unavoidable(
+  terms: Terms,
+  allowances: [Allowance],
+  demand: [Quantity],
+  received: Received,
+  other: [Packs],
+  week: Size,
+) {
+  require allowances.size == demand.size <= max_weeks, week < demand.size
+  require is_allowed(other, allowances)
+
+  spec best = best_schedule(terms, allowances, demand, received)
+  claim stock_after(terms, best, demand, received, week)
+    >= min(stock_after(terms, other, demand, received, week), 0)
+}
+
+// Returns how many packs have to be called off from the start, to have this many parts.
+fn needed_packs(parts: Int, pack_size: PackSize, received: Received) -> Packs {
+  require parts <= max_packs
+  claim max(result * pack_size, received) >= parts
+
+  packs = max(parts, 0).ceil_div(pack_size)
+
+  // Where what has arrived is enough, rounding up mustn't ask for more than that.
+  if parts <= received { min(packs, received / pack_size) } else { packs }
+}
