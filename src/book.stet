@@ -4,7 +4,7 @@ import time
 import ./ledger { Ledger, Receipt }
 import ./planner { Allowance }
 import ./supply
-import ./terms { Name, Packs, Quantity, Received, Terms, Week }
+import ./terms { Name, Packs, Quantity, Received, Terms, Week, WeekCount }
 
 // The date that a release carries, and the day on which it was really entered.
 pub data Dates { effective: time.Date, entered: time.Date }
@@ -15,11 +15,12 @@ pub data Agreement { week: Week, reference: Name }
 pub data Release {
   dates: Dates,
   week: Week,
-  baseline: Size,          // The index of the release that stood when this one's week began.
-  agreement: Agreement?,   // None for a release that was planned from demand.
-  packs: List<Packs>,      // For each week of the agreement, including those that are past.
-  demand: List<Quantity>,  // Likewise.
-  received: Received,      // Since the agreement began.
+  baseline: Size,               // The index of the release that stood when this one's week began.
+  agreement: Agreement?,        // None for a release that was planned from demand.
+  packs: List<Packs>,           // For each week of the agreement, including those that are past.
+  demand: List<Quantity>,       // Likewise.
+  authorized_weeks: WeekCount,  // The supplier may buy material for this many weeks from the start.
+  received: Received,           // Since the agreement began.
 }
 
 // The claims are also tested whenever a book is read, so they aren't worded with the code's
@@ -41,6 +42,7 @@ pub type Book {
 fn is_complete(terms: Terms, release: Release) -> Bool {
   release.packs.size == terms.weeks
     and release.demand.size == terms.weeks
+    and release.authorized_weeks <= terms.weeks
     and release.week == terms.week_of(release.dates.effective)
 }
 
@@ -103,13 +105,15 @@ pub fn Book.issue(edit self, dates: Dates, fresh: [Quantity?], receipts: [Receip
     agreement: none,
     packs,
     demand,
+    authorized_weeks: @terms.weeks_before(now + @terms.material_weeks),
     received,
   })
 
   @ledger = updated
 }
 
-// Releases the last schedule again, with an agreed quantity for the week that `day` is in.
+// Releases the last schedule again, with an agreed quantity for the week that `day` is in. It
+// authorizes material for no further weeks, since those haven't been planned from fresh demand.
 pub fn Book.agree(edit self, dates: Dates, day: time.Date, quantity: Quantity, reference: Name) {
   claim @terms == old @terms and @releases.starts_with(old @releases)
   claim if fails { identical(self, old self) }

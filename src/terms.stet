@@ -37,7 +37,7 @@ pub data Terms {
   price: Price,
   material_cost: Price,
   opening_stock: Quantity,
-}
+} where frozen_weeks <= material_weeks
 
 pub type Zone = past | frozen | flexible | forecast
 
