@@ -1,5 +1,6 @@
 // The book of one agreement: its terms, and every schedule that was released under them.
 
+import json { Json }
 import time
 import ./ledger { Ledger, Receipt }
 import ./planner { Allowance }
@@ -38,6 +39,8 @@ pub type Book {
   claim every at in 1..@releases.size {
     keeps_percentage(@terms, @releases[@releases[at].baseline], @releases[at - 1], @releases[at])
   }
+
+pub Book is Json { is_saved = true }
 
 fn is_complete(terms: Terms, release: Release) -> Bool {
   release.packs.size == terms.weeks

@@ -1,0 +1,50 @@
+// The command line. The comments in these types are the text of --help.
+
+import cli
+import ./terms {
+  Length, Name, PackSize, Percent, Price, Quantity, Start, Terms, WeekCount, max_weeks,
+}
+
+// Turns factory demand into weekly supplier schedules, and remembers earlier commitments.
+pub type Command =
+  | new(book: cli.File, New)  // start the book for one part's agreement
+
+pub Command is cli.Cli
+
+pub data New {
+  part: Name,                  // the part's number
+  supplier: Name,              // who delivers it
+  start: Start,                // the first day of the first week
+  weeks: Length = 52,          // how long the agreement runs
+  pack: PackSize,              // parts in one pack
+  frozen: WeekCount,           // weeks that can't change, beginning with the current one
+  flexible: WeekCount,         // weeks after those that may change by --percent
+  percent: Percent,            // how far a flexible week may move, up or down, in one week
+  material_weeks: WeekCount?,  // weeks that the supplier may buy material for (frozen + flexible)
+  price: Price,                // the price of one part
+  material_cost: Price,        // the cost of one part's material
+  stock: Quantity = 0,         // parts on hand before the first delivery
+}
+  where frozen + flexible <= max_weeks, "--frozen and --flexible add up to more than a year",
+    (material_weeks else frozen) >= frozen, "--material-weeks is less than --frozen"
+
+pub New is cli.Cli {
+  start as "--start DATE", price as "--price AMOUNT", material_cost as "--material-cost AMOUNT"
+}
+
+pub fn New.terms(self) -> Terms {
+  Terms {
+    part: @part,
+    supplier: @supplier,
+    start: @start,
+    weeks: @weeks,
+    pack_size: @pack,
+    frozen_weeks: @frozen,
+    flexible_weeks: @flexible,
+    percent: @percent,
+    material_weeks: @material_weeks else (@frozen + @flexible),
+    price: @price,
+    material_cost: @material_cost,
+    opening_stock: @stock,
+  }
+}
