@@ -1,6 +1,7 @@
 // The deliveries that have arrived. Each is kept under its delivery note, so that reading the same
 // receipts again can't count them twice.
 
+import csv
 import time
 import ./terms { Name, max_quantity }
 
@@ -8,6 +9,8 @@ import ./terms { Name, max_quantity }
 pub type Movement = Int where -max_quantity <= it <= max_quantity
 
 pub data Receipt { note: Name, date: time.Date, quantity: Movement }
+pub Receipt is csv.Csv
+
 pub data Delivery { date: time.Date, quantity: Movement }
 pub data Ledger { deliveries: Map<Text, Delivery> = Map() }
 

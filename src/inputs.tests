@@ -1,0 +1,35 @@
+import ./helpers { receipt, sample_terms }
+
+test "demand is added up by week, in any order" {
+  text = "date,quantity\n2026-01-19,0\n2026-01-11,5\n2026-01-05,7\n2026-01-04,1\n2026-03-02,20\n"
+  expect read_demand(sample_terms(), text)
+    == Demand { by_week: [12, none, 0, none, none, none, none, none], outside: 21, other_parts: 0 }
+}
+
+test "a spreadsheet's export is read, without its other parts and columns" {
+  text = "\u{feff}Part, Quantity ,Plant,Date\r\nBR-7, 5 ,A,2026-01-05\r\nOIL,2.5,A,2026-01-05\r\n"
+  demand = read_demand(sample_terms(), text)
+  expect demand.by_week[0] == 5 and demand.other_parts == 1
+}
+
+test "demand that's empty or damaged is refused" {
+  terms = sample_terms()
+  expect read_demand(terms, "") fails :missing_column("date")
+  expect read_demand(terms, "date,qty\n") fails :missing_column("quantity")
+  expect read_demand(terms, "date,quantity\n") fails :no_demand
+  expect read_demand(terms, "part,date,quantity\nX,2026-01-05,1\n") fails :no_demand
+  expect read_demand(
+    terms,
+    "date,quantity\n2026-01-05,1000000000\n2026-01-06,1\n",
+  ) fails :week_too_large(_)
+  bad = each("2026-01-05,-1", "2026-01-05,1.5", "2026-01-05,", "2026-02-30,1")
+  expect read_demand(terms, "date,quantity\n{bad}\n") fails csv.RecordError { line: 2, .. }
+}
+
+test "receipts have a note, and may be negative or absent" {
+  terms = sample_terms()
+  expect read_receipts(terms, "note,date,quantity\n") == Receipts {}
+  expect read_receipts(terms, "note,date,quantity\n007,2026-01-06,-4\n").rows
+    == [receipt("007", "2026-01-06", -4)]
+  expect read_receipts(terms, "note,date,quantity\n ,2026-01-06,4\n") fails csv.RecordError { .. }
+}
