@@ -1,6 +1,10 @@
 // Puts a book into words and tables for the planner.
 
 import printf
+import unicode
+import ./book { Book, Release }
+import ./liability
+import ./supply
 import ./terms { Terms }
 
 fn title(terms: Terms) -> Text {
@@ -14,3 +18,136 @@ pub fn describe_terms(terms: Terms) -> Text {
 
     """
 }
+
+// Describes the release at this index, as things stood on its date. People count releases from 1.
+pub fn describe_release(book: Book, at: Size) -> Text {
+  require at < book.releases.size
+
+  release = book.releases[at]
+  sections: List<Text> = [
+    heading(book, at),
+    schedule_table(book.terms, release, book.releases.get(at - 1)),
+    balance_lines(book.terms, release) + shortage_lines(book.terms, release),
+    liability_lines(book, at),
+  ]
+  sections.filter(section => not section.is_empty()).join("\n")
+}
+
+fn heading(book: Book, at: Size) -> Text {
+  release = book.releases[at]
+  basis = if release.agreement is some(agreement) {
+    week = book.terms.first_day(agreement.week)
+    "Agreed for the week of {week}: {printf.replace_control_chars(agreement.reference)}\n"
+  } else if release.week >= book.terms.weeks {
+    "The agreement ended on {book.terms.last_day()}.\n"
+  } else if at > 0 {
+    "Flexible weeks are within {book.terms.percent}% of release {release.baseline + 1}, unless agreed.\n"
+  } else {
+    ""
+  }
+
+  "Release {at + 1} of {release.dates.effective}: {title(book.terms)}\n{basis}"
+}
+
+// A past week is only listed if it's overdue or has just been changed.
+fn schedule_table(terms: Terms, release: Release, previous: read Release?) -> Text {
+  open = supply.still_to_deliver(terms, release.packs, release.received)
+  stock = supply.projected_stock(terms, release.packs, release.demand, release.received)
+  var rows: List<List<Text>> = [
+    ["Week of", "Zone", "Demand", "Quantity", "Change", "Cumulative", "To deliver", "Stock"],
+  ]
+  for week, packs in release.packs {
+    zone = terms.zone(week, release.week)
+    change = if previous is some(before) {
+      (packs - before.packs[week]) * terms.pack_size
+    } else {
+      0
+    }
+
+    if zone is :past and open[week] == 0 and change == 0 { continue }
+
+    rows.push([
+      "{terms.first_day(week)}",
+      zone.name,
+      release.demand[week].with_commas(),
+      (packs * terms.pack_size).with_commas(),
+      signed(change),
+      supply.called_off(terms, release.packs, week + 1).with_commas(),
+      open[week].with_commas(),
+      if zone is :past { "" } else { stock[week].with_commas() },
+    ])
+  }
+
+  if rows.size == 1 { return "" }
+  unicode.format_table(rows, [:left, :left, :right, :right, :right, :right, :right, :right])
+}
+
+fn balance_lines(terms: Terms, release: Release) -> Text {
+  weeks_due = terms.weeks_before(release.week)
+  due = supply.called_off(terms, release.packs, weeks_due)
+  outcome = match supply.balance(terms, release.packs, weeks_due, release.received) {
+    :backlog(count) => "Backlog: {count.with_commas()}."
+    :level => "No backlog or surplus."
+    :surplus(count) => "Surplus: {count.with_commas()}."
+  }
+
+  "Due before this week: {due.with_commas()}. Received: {release.received.with_commas()}. {outcome}\n"
+}
+
+fn shortage_lines(terms: Terms, release: Release) -> Text {
+  if release.week >= terms.weeks { return "" }
+
+  var lines = ""
+  for week, stock in supply.projected_stock(
+    terms, release.packs, release.demand, release.received,
+  ) {
+    if week >= release.week and stock < 0 {
+      lines.add(
+        "  {(-stock).with_commas()} short by the end of the week of {terms.first_day(week)}\n"
+      )
+    }
+  }
+
+  if lines.is_empty() {
+    "No shortages, if all that's still to deliver arrives.\n"
+  } else if release.agreement is none {
+    "Unavoidable shortages, even if all that's still to deliver arrives:\n{lines}"
+  } else {
+    // An agreement isn't planned around, so other weeks may have room left.
+    "Shortages, which the next schedule may reduce:\n{lines}"
+  }
+}
+
+fn liability_lines(book: Book, at: Size) -> Text {
+  terms = book.terms
+  owed = liability.as_of(book, at)
+  peak_date = book.releases[owed.peak_release].dates.effective
+  stranded_cost = liability.cents(owed.stranded, terms.material_cost)
+  firm_cost = liability.cents(owed.firm, terms.price)
+  material_cost = liability.cents(owed.material_only, terms.material_cost)
+  """
+    Material authorized since the start: {parts(owed.authorized)}
+    Most ever authorized: {parts(owed.peak)}, in release {owed.peak_release + 1} of {peak_date}
+    Authorized but no longer called off: {parts(owed.stranded)}, costing {money(stranded_cost)}
+    Cost of stopping now: {money(firm_cost + material_cost)}
+      {money(firm_cost)} for {parts(owed.firm)} overdue or frozen
+      {money(material_cost)} for the material of {owed.material_only.with_commas()} more
+
+    """
+}
+
+fn parts(count: Int) -> Text {
+  if count == 1 { "1 part" } else { "{count.with_commas()} parts" }
+}
+
+fn signed(change: Int) -> Text {
+  if change == 0 {
+    ""
+  } else if change > 0 {
+    "+{change.with_commas()}"
+  } else {
+    change.with_commas()
+  }
+}
+
+fn money(cents: i128) -> Text { "{cents / 100}.{Int(cents % 100).zero_pad(2)}".with_commas() }

@@ -1,0 +1,81 @@
+import ./book { Dates }
+import ./helpers { in_week, receipt, sample_book, steady }
+import ./terms { Quantity, WeekCount }
+
+test "a rise in demand, with a short delivery" {
+  var book = sample_book()
+  book.issue(in_week(1), steady(150, first: 1), [receipt("A", "2026-01-09", 95)])
+  expect describe_release(book, 1) == """
+    Release 2 of 2026-01-12: BR-7 from Acme
+    Flexible weeks are within 20% of release 1, unless agreed.
+
+    Week of     Zone      Demand  Quantity  Change  Cumulative  To deliver  Stock
+    2026-01-05  past         100       100                 100           5
+    2026-01-12  frozen       150       100                 200         100    -50
+    2026-01-19  frozen       150       100                 300         100   -100
+    2026-01-26  flexible     150       120     +20         420         120   -130
+    2026-02-02  flexible     150       120     +20         540         120   -160
+    2026-02-09  flexible     150       120     +20         660         120   -190
+    2026-02-16  forecast     150       340    +240       1,000         340      0
+    2026-02-23  forecast     150       150     +50       1,150         150      0
+
+    Due before this week: 100. Received: 95. Backlog: 5.
+    Unavoidable shortages, even if all that's still to deliver arrives:
+      50 short by the end of the week of 2026-01-12
+      100 short by the end of the week of 2026-01-19
+      130 short by the end of the week of 2026-01-26
+      160 short by the end of the week of 2026-02-02
+      190 short by the end of the week of 2026-02-09
+
+    Material authorized since the start: 660 parts
+    Most ever authorized: 660 parts, in release 2 of 2026-01-12
+    Authorized but no longer called off: 0 parts, costing 0.00
+    Cost of stopping now: 1,360.00
+      820.00 for 205 parts overdue or frozen
+      540.00 for the material of 360 more
+
+    """
+}
+
+test "the final account, after demand collapsed" {
+  var book = sample_book()
+  book.issue(in_week(0), steady(0))
+  book.issue(in_week(8), steady(0), [receipt("A", "2026-02-09", 441)])
+  expect describe_release(book, 2) == """
+    Release 3 of 2026-03-02: BR-7 from Acme
+    The agreement ended on 2026-03-01.
+
+    Due before this week: 440. Received: 441. Surplus: 1.
+
+    Material authorized since the start: 440 parts
+    Most ever authorized: 500 parts, in release 1 of 2026-01-05
+    Authorized but no longer called off: 59 parts, costing 88.50
+    Cost of stopping now: 88.50
+      0.00 for 0 parts overdue or frozen
+      88.50 for the material of 59 more
+
+    """
+}
+
+test "a shortage that an agreement leaves isn't called unavoidable" {
+  var book = sample_book()
+  book.agree(in_week(0), in_week(1).effective, 90, "mail\n21")
+  text = describe_release(book, 1)
+  expect text.contains("Agreed for the week of 2026-01-12: mail\u{fffd}21\n")
+  expect text.contains("Shortages, which the next schedule may reduce:\n  10 short")
+  expect describe_release(book, 0).contains("No backlog or surplus.\nNo shortages")
+}
+
+test "any terms and any demand can be described" (
+  terms: Terms,
+  first: [Quantity?; 53],
+  second: [Quantity?; 53],
+  week: WeekCount,
+) {
+  var book = Book.new(terms)
+  for (day, demand) in [(terms.start, first), (terms.first_day(week), second)] {
+    book.issue(Dates { effective: day, entered: day }, demand[..terms.weeks])
+  }
+
+  expect describe_release(book, 1).contains("Most ever authorized")
+}
