@@ -85,6 +85,19 @@ pub type Refusal =
   | only_a_forecast(day: time.Date)
   | not_whole_packs(pack_size: Int)
 
+pub Refusal is Shown {
+  fn text(self) -> LogLine {
+    match self {
+      :before_last_release(last) => "a release can't be dated before the last one, of {last}"
+      :nothing_issued => "no schedule has been issued yet"
+      :outside_agreement(day) => "{day} is outside the agreement"
+      :only_a_forecast(day) =>
+        "{day} is in a forecast week, which follows demand without an agreement"
+      :not_whole_packs(pack_size) => "the quantity has to be whole packs of {pack_size}"
+    }
+  }
+}
+
 pub fn Book.new(terms: Terms) -> Book { Book { terms, releases: [], ledger: Ledger {} } }
 
 // Releases the next schedule. `fresh` has the demand for each week that the factory listed.

@@ -1,13 +1,15 @@
 // The command line. The comments in these types are the text of --help.
 
 import cli
+import time
 import ./terms {
   Length, Name, PackSize, Percent, Price, Quantity, Start, Terms, WeekCount, max_weeks,
 }
 
 // Turns factory demand into weekly supplier schedules, and remembers earlier commitments.
 pub type Command =
-  | new(book: cli.File, New)  // start the book for one part's agreement
+  | new(book: cli.File, New)      // start the book for one part's agreement
+  | issue(book: cli.File, Issue)  // release the next schedule, from fresh demand and receipts
 
 pub Command is cli.Cli
 
@@ -48,3 +50,12 @@ pub fn New.terms(self) -> Terms {
     opening_stock: @stock,
   }
 }
+
+pub data Issue {
+  demand: cli.File,     // a CSV file with the columns date and quantity
+  receipts: cli.File?,  // a CSV file with the columns note, date and quantity
+  date: time.Date?,     // the release's date, if it isn't today
+  dry_run: Bool,        // show the schedule, and save nothing
+}
+
+pub Issue is cli.Cli { date as "--date DATE" }

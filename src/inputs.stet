@@ -19,7 +19,7 @@ pub data Receipts { rows: List<Receipt> = [], other_parts: Int = 0 }
 
 pub type Problem = missing_column(name: Text) | no_demand | week_too_large(first_day: time.Date)
 
-Problem is Shown {
+pub Problem is Shown {
   fn text(self) -> LogLine {
     match self {
       :missing_column(name) => "the first row has no column called {name}"

@@ -21,6 +21,19 @@ pub type Problem =
   | too_late(note: Text, latest: time.Date)
   | negative_total
 
+pub Problem is Shown {
+  fn text(self) -> LogLine {
+    match self {
+      :repeated_note(note) => "delivery note {note} is listed twice"
+      :changed_note(note, recorded) => "delivery note {note} was recorded as {recorded.quantity} on {recorded.date}. List the difference under a new note"
+      :too_early(note, earliest) =>
+        "delivery note {note} is from before the call-offs began, on {earliest}"
+      :too_late(note, latest) => "delivery note {note} is dated after this release, of {latest}"
+      :negative_total => "more parts would have been returned than received"
+    }
+  }
+}
+
 pub fn Ledger.total(self) -> Int { @deliveries.values().sum(delivery => delivery.quantity) }
 
 // Returns the ledger with these receipts in it, all of which have to be from the given days.

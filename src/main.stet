@@ -1,9 +1,14 @@
 // calloff: turns changing factory demand into weekly supplier schedules.
 
 import cli
+import error
 import io
-import ./book { Book }
-import ./commands { Command }
+import system
+import time
+import zone
+import ./book { Book, Dates }
+import ./commands { Command, Issue }
+import ./inputs
 import ./report
 import ./storage
 
@@ -14,6 +19,49 @@ fn run(command: Command) -> Text {
       storage.create(file.path(), Book.new(options.terms()))
       report.describe_terms(options.terms())
     }
+    :issue(file, options) => issue(file.path(), options)
+  }
+}
+
+fn issue(path: Path, options: Issue) -> Text {
+  claim if options.dry_run { io.update never called }
+
+  // A book's terms never change, so the inputs can be read before it's locked.
+  var current = storage.load(path)
+  demand = inputs.read_demand(current.terms, io.read_text(options.demand.path())) catch e {
+    fail error.other("can't use the demand: {e}")
+  }
+
+  receipts = if options.receipts is some(file) {
+    inputs.read_receipts(current.terms, io.read_text(file.path())) catch e {
+      fail error.other("can't use the receipts: {e}")
+    }
+  } else {
+    inputs.Receipts {}
+  }
+
+  dates = dates_for(options.date)
+  if options.dry_run {
+    current.issue(dates, demand.by_week, receipts.rows)
+  } else {
+    refuse_future(dates)
+    current =
+      storage.update(path, (edit latest) => latest.issue(dates, demand.by_week, receipts.rows))
+  }
+
+  warning = if options.dry_run { "Dry run: this release hasn't been saved.\n" } else { "" }
+  warning + report.describe_last(current) + report.describe_unused(demand, receipts)
+}
+
+fn dates_for(chosen: time.Date?) -> Dates {
+  today = zone.local(system.time_zone()).to_local(Clock.now()).date
+  Dates { effective: chosen else today, entered: today }
+}
+
+// A later date would spend a coming week's allowance now, and a mistyped one would block the book.
+fn refuse_future(dates: Dates) {
+  if dates.effective > dates.entered {
+    fail error.other("a release can't be dated after today, which is {dates.entered}")
   }
 }
 

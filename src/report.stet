@@ -3,6 +3,7 @@
 import printf
 import unicode
 import ./book { Book, Release }
+import ./inputs { Demand, Receipts }
 import ./liability
 import ./supply
 import ./terms { Terms }
@@ -31,6 +32,28 @@ pub fn describe_release(book: Book, at: Size) -> Text {
     liability_lines(book, at),
   ]
   sections.filter(section => not section.is_empty()).join("\n")
+}
+
+pub fn describe_last(book: Book) -> Text {
+  require not book.releases.is_empty()
+
+  describe_release(book, book.releases.size - 1)
+}
+
+// Says what was in the input files but played no part in the schedule.
+pub fn describe_unused(demand: Demand, receipts: Receipts) -> Text {
+  var lines = ""
+  if demand.outside > 0 {
+    lines.add("Left out: demand for {parts(demand.outside)} outside the agreement's weeks\n")
+  }
+
+  for (rows, kind) in [(demand.other_parts, "demand"), (receipts.other_parts, "receipts")] {
+    if rows > 0 {
+      lines.add("Left out: {rows.with_noun("row", "rows")} of {kind} for other parts\n")
+    }
+  }
+
+  if lines.is_empty() { "" } else { "\n{lines}" }
 }
 
 fn heading(book: Book, at: Size) -> Text {
