@@ -90,9 +90,9 @@ pub Refusal is Shown {
     match self {
       :before_last_release(last) => "a release can't be dated before the last one, of {last}"
       :nothing_issued => "no schedule has been issued yet"
-      :outside_agreement(day) => "{day} is outside the agreement"
+      :outside_agreement(day) => "the week of {day} is outside the agreement"
       :only_a_forecast(day) =>
-        "{day} is in a forecast week, which follows demand without an agreement"
+        "the week of {day} is only a forecast, which follows demand without an agreement"
       :not_whole_packs(pack_size) => "the quantity has to be whole packs of {pack_size}"
     }
   }
@@ -114,7 +114,7 @@ pub fn Book.issue(edit self, dates: Dates, fresh: [Quantity?], receipts: [Receip
   received = Received.of(total) else panic("a billion receipts don't fit in memory")
   demand = @updated_demand(fresh, now)
   packs = supply.best_schedule(@terms, @allowances(now), demand, received)
-  @releases.push(Release {
+  next = Release {
     dates,
     week: now,
     baseline: @baseline(now),
@@ -123,8 +123,9 @@ pub fn Book.issue(edit self, dates: Dates, fresh: [Quantity?], receipts: [Receip
     demand,
     authorized_weeks: @terms.weeks_before(now + @terms.material_weeks),
     received,
-  })
+  }
 
+  if not @would_repeat(next) { @releases.push(next) }
   @ledger = updated
 }
 
@@ -149,7 +150,14 @@ pub fn Book.agree(edit self, dates: Dates, day: time.Date, quantity: Quantity, r
   var packs = last.packs
   packs[week] = quantity / @terms.pack_size
   agreement = Agreement { week, reference }
-  @releases.push(Release { ..last, dates, week: now, baseline: @baseline(now), agreement, packs })
+  next = Release { ..last, dates, week: now, baseline: @baseline(now), agreement, packs }
+  if not @would_repeat(next) { @releases.push(next) }
+}
+
+// Repeating a command, as after a crash, mustn't send the supplier a second release.
+fn Book.would_repeat(self, next: Release) -> Bool {
+  last = @releases.last() else return false
+  Release { ..next, dates: Dates { ..next.dates, entered: last.dates.entered } } == last
 }
 
 // Going back to an earlier week would thaw quantities that have since been frozen.

@@ -128,3 +128,14 @@ test "a delivery may come before the start, but not before the first release" {
   book.issue(in_week(0), steady(100), [receipt("A", "2025-12-29", 5)])
   expect book.issue(in_week(0), steady(100), [receipt("B", "2026-01-05", -6)]) fails :negative_total
 }
+
+test "repeating a command makes no second release" {
+  var book = sample_book()
+  book.issue(in_week(0), steady(100))
+  for _ in 0..2 {
+    book.issue(in_week(1), steady(150), [receipt("A", "2026-01-07", 100)])
+  }
+
+  for _ in 0..2 { book.agree(in_week(1), day_in(1), 0, "mail 22") }
+  expect book.releases.size == 3
+}

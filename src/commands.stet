@@ -10,6 +10,7 @@ import ./terms {
 pub type Command =
   | new(book: cli.File, New)      // start the book for one part's agreement
   | issue(book: cli.File, Issue)  // release the next schedule, from fresh demand and receipts
+  | agree(book: cli.File, Agree)  // record the supplier's consent to change one week
 
 pub Command is cli.Cli
 
@@ -59,3 +60,12 @@ pub data Issue {
 }
 
 pub Issue is cli.Cli { date as "--date DATE" }
+
+pub data Agree {
+  week: time.Date,     // any day of the week to change
+  quantity: Quantity,  // that week's new quantity, in parts
+  reference: Name,     // who agreed, and where that's written down
+  date: time.Date?,    // the release's date, if it isn't today
+}
+
+pub Agree is cli.Cli { week as "--week DATE", date as "--date DATE" }

@@ -7,7 +7,7 @@ import system
 import time
 import zone
 import ./book { Book, Dates }
-import ./commands { Command, Issue }
+import ./commands { Agree, Command, Issue }
 import ./inputs
 import ./report
 import ./storage
@@ -20,6 +20,7 @@ fn run(command: Command) -> Text {
       report.describe_terms(options.terms())
     }
     :issue(file, options) => issue(file.path(), options)
+    :agree(file, options) => agree(file.path(), options)
   }
 }
 
@@ -51,6 +52,16 @@ fn issue(path: Path, options: Issue) -> Text {
 
   warning = if options.dry_run { "Dry run: this release hasn't been saved.\n" } else { "" }
   warning + report.describe_last(current) + report.describe_unused(demand, receipts)
+}
+
+fn agree(path: Path, options: Agree) -> Text {
+  dates = dates_for(options.date)
+  refuse_future(dates)
+  saved = storage.update(path, (edit latest) => {
+    latest.agree(dates, options.week, options.quantity, options.reference)
+  })
+
+  report.describe_last(saved)
 }
 
 fn dates_for(chosen: time.Date?) -> Dates {

@@ -1,6 +1,7 @@
 // These tests run the real main on a simulated machine.
 import server/scenarios {
-  CommandResult, check_all_or_nothing, move_clock, read_file, run_command, write_file,
+  CommandResult, check_all_or_nothing, check_concurrent, move_clock, read_file, run_command,
+  write_file,
 }
 import ./helpers { in_week }
 
@@ -121,5 +122,73 @@ test "an issue that's refused says why, and changes nothing" with scenarios {
       == refused(`can't use the demand: "quantity: must be a whole number, on line 2"`)
     expect run_command("issue none --demand high") == refused(`"none": no such file or folder`)
     expect read_file("book") == saved
+  })
+}
+
+test "agree changes a frozen week on the record, and the next schedule keeps it" with scenarios {
+  in_second_week(() => {
+    agreed = output_of("agree book --week 2026-01-21 --quantity 200 --reference 'Jo, mail 17'")
+    expect agreed.contains("Agreed for the week of 2026-01-19: Jo, mail 17\n")
+    expect agreed.contains("2026-01-19  frozen       100       200    +100")
+    expect output_of("issue book --demand low").contains("2026-01-19  frozen         0       200  ")
+  })
+}
+
+test "agree can cancel a backlog" with scenarios {
+  in_second_week(() => {
+    write_file("short", "note,date,quantity\nA,2026-01-09,70\n")
+    expect output_of("issue book --demand steady --receipts short").contains("Backlog: 30.")
+    expect output_of("agree book --week 2026-01-05 --quantity 70 --reference call")
+      .contains("Due before this week: 70. Received: 70. No backlog or surplus.")
+  })
+}
+
+test "an agreement that's refused says why, and changes nothing" with scenarios {
+  in_second_week(() => {
+    saved = read_file("book")
+    agree = "agree book --reference call --week"
+    expect run_command("{agree} 2026-01-21 --quantity 205")
+      == refused("the quantity has to be whole packs of 10")
+    expect run_command("{agree} 2026-02-16 --quantity 0") == refused(
+      "the week of 2026-02-16 is only a forecast, which follows demand without an agreement"
+    )
+    expect run_command("{agree} 2026-03-02 --quantity 0")
+      == refused("the week of 2026-03-02 is outside the agreement")
+    expect run_command("{agree} 2026-01-21 --quantity 0 --date 2026-01-15")
+      == refused("a release can't be dated after today, which is 2026-01-14")
+    expect run_command("agree book --week 2026-01-21 --quantity 0 --reference ''").exit_code == 2
+    expect run_command("agree book --week 2026-01-21 --quantity 0").exit_code == 2
+    expect read_file("book") == saved
+  })
+}
+
+table Change | arguments: Str {
+  rise       | "issue book --demand high --receipts receipts"
+  fall       | "issue book --demand low"
+  agreement  | "agree book --week 2026-01-21 --quantity 200 --reference call"
+}
+
+test "whatever fails, a release is whole or absent, and a rerun finishes it" with scenarios {
+  change = each(Change.all)
+  in_second_week(() => check_all_or_nothing(change.arguments))
+}
+
+test "two commands at once act as if one ran after the other" with scenarios {
+  (first, second) = (each(Change.all), each(Change.all))
+  in_second_week(() => check_concurrent(first.arguments, second.arguments))
+}
+
+test "a damaged book is refused and left alone, as is one with a frozen week edited"
+    with scenarios {
+  in_second_week(() => {
+    _ = output_of("issue book --demand high")
+    saved = read_file("book") else panic("the book was saved")
+    first_week = "\"packs\": [\n        10,"
+    (before, some(after)) = saved.cut_text(first_week) else panic("the book has packs")
+    damaged = each("", saved.first_bytes(300), before + first_week.replace("10", "11") + after)
+    write_file("book", damaged)
+    failed = run_command(each(Change.all).arguments)
+    expect failed.exit_code == 1 and failed.stderr.starts_with("calloff: the book is damaged")
+    expect read_file("book") == damaged
   })
 }

@@ -77,5 +77,5 @@ test "any terms and any demand can be described" (
     book.issue(Dates { effective: day, entered: day }, demand[..terms.weeks])
   }
 
-  expect describe_release(book, 1).contains("Most ever authorized")
+  expect describe_last(book).contains("Most ever authorized")
 }
