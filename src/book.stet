@@ -46,6 +46,7 @@ fn is_complete(terms: Terms, release: Release) -> Bool {
   release.packs.size == terms.weeks
     and release.demand.size == terms.weeks
     and release.authorized_weeks <= terms.weeks
+    and not (release.agreement is some(agreement) and not terms.has_week(agreement.week))
     and release.week == terms.week_of(release.dates.effective)
 }
 

@@ -11,6 +11,8 @@ pub type Command =
   | new(book: cli.File, New)      // start the book for one part's agreement
   | issue(book: cli.File, Issue)  // release the next schedule, from fresh demand and receipts
   | agree(book: cli.File, Agree)  // record the supplier's consent to change one week
+  | show(book: cli.File, Show)    // print a release again, or as CSV for the supplier
+  | history(book: cli.File)       // list the terms, and every release and agreement
 
 pub Command is cli.Cli
 
@@ -69,3 +71,10 @@ pub data Agree {
 }
 
 pub Agree is cli.Cli { week as "--week DATE", date as "--date DATE" }
+
+pub data Show {
+  release: Int?,  // which release, if it isn't the last
+  csv: Bool,      // print just the supplier's schedule, as CSV
+}
+
+pub Show is cli.Cli

@@ -7,7 +7,8 @@ import system
 import time
 import zone
 import ./book { Book, Dates }
-import ./commands { Agree, Command, Issue }
+import ./commands { Agree, Command, Issue, Show }
+import ./export
 import ./inputs
 import ./report
 import ./storage
@@ -21,6 +22,8 @@ fn run(command: Command) -> Text {
     }
     :issue(file, options) => issue(file.path(), options)
     :agree(file, options) => agree(file.path(), options)
+    :show(file, options) => show(storage.load(file.path()), options)
+    :history(file) => report.describe_history(storage.load(file.path()))
   }
 }
 
@@ -62,6 +65,21 @@ fn agree(path: Path, options: Agree) -> Text {
   })
 
   report.describe_last(saved)
+}
+
+fn show(saved: Book, options: Show) -> Text {
+  count = saved.releases.size
+  if count == 0 { fail book.Refusal.nothing_issued }
+  number = options.release else count
+  if not (1 <= number <= count) {
+    fail error.other("the releases are numbered from 1 to {count}")
+  }
+
+  if options.csv {
+    export.release_csv(saved, number - 1)
+  } else {
+    report.describe_release(saved, number - 1)
+  }
 }
 
 fn dates_for(chosen: time.Date?) -> Dates {

@@ -56,6 +56,43 @@ pub fn describe_unused(demand: Demand, receipts: Receipts) -> Text {
   if lines.is_empty() { "" } else { "\n{lines}" }
 }
 
+pub fn describe_history(book: Book) -> Text {
+  terms = book.terms
+  if book.releases.is_empty() { return describe_terms(terms) }
+
+  var rows: List<List<Text>> = [
+    ["Release", "Date", "Called off", "Received", "Authorized", "Remarks"],
+  ]
+  for at, release in book.releases {
+    rows.push([
+      "{at + 1}",
+      "{release.dates.effective}",
+      supply.called_off(terms, release.packs, terms.weeks).with_commas(),
+      release.received.with_commas(),
+      liability.authorization(terms, release).with_commas(),
+      remarks(terms, release, book.releases.get(at - 1)),
+    ])
+  }
+
+  describe_terms(terms) + "\n" + unicode.format_table(rows, [:right, :left, :right, :right, :right])
+}
+
+fn remarks(terms: Terms, release: Release, previous: read Release?) -> Text {
+  var said = List<Text>()
+  if release.agreement is some(agreement) and previous is some(before) {
+    week = agreement.week
+    was = (before.packs[week] * terms.pack_size).with_commas()
+    now = (release.packs[week] * terms.pack_size).with_commas()
+    said.push("week of {terms.first_day(week)} agreed from {was} to {now} ({agreement.reference})")
+  }
+
+  if release.dates.entered != release.dates.effective {
+    said.push("entered on {release.dates.entered}")
+  }
+
+  said.join("; ")
+}
+
 fn heading(book: Book, at: Size) -> Text {
   release = book.releases[at]
   basis = if release.agreement is some(agreement) {
