@@ -24,8 +24,8 @@ pub data Release {
   received: Received,           // Since the agreement began.
 }
 
-// The claims are also tested whenever a book is read, so they aren't worded with the code's
-// helpers.
+// The claims are also tested whenever a book is read. They don't use the zones or the allowances,
+// so that a slip in those can't hide in both.
 pub type Book {
   pub readonly terms: Terms,
   pub readonly releases: List<Release>,
@@ -107,6 +107,26 @@ pub fn Book.issue(edit self, dates: Dates, fresh: [Quantity?], receipts: [Receip
   claim @terms == old @terms and @releases.starts_with(old @releases)
   claim if fails { identical(self, old self) }
   claim every release in @releases[(old @releases).size..] { release.agreement is none }
+  claim if succeeds {
+    every receipt in receipts {
+      @ledger.deliveries.get(receipt.note)?.quantity == receipt.quantity
+    }
+  }
+
+  claim every note, delivery in (old @ledger).deliveries {
+    @ledger.deliveries.get(note) == delivery
+  }
+
+  // The release that stands is for this date, and is only short where no week up to then has room.
+  claim if succeeds {
+    @releases.last() is some(last)
+      and last.dates.effective == dates.effective
+      and every week in 0..@terms.weeks {
+        supply.stock_after(@terms, last.packs, last.demand, last.received, week) >= 0
+          or last.packs[..week + 1].sum()
+            == (old self).allowances(last.week)[..week + 1].sum(each => each.most)
+      }
+  }
 
   now = @week_for(dates)
   updated = @ledger.including(receipts, @earliest_delivery(dates), dates.effective)
