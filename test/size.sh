@@ -1,0 +1,37 @@
+#!/bin/sh
+# Runs the longest agreement with the largest quantities and prices: a release for each of its 53
+# weeks, and then a million rows of demand and 100,000 receipts.
+set -eu
+
+start=$(date +%s)
+"$PROGRAM" new book --part P --supplier S --start 2025-01-01 --weeks 53 --pack 1000000 \
+  --frozen 4 --flexible 8 --percent 100 --price 1000000000 --material-cost 1000000000 > out
+
+# Prints the first day of each week, from 2025-01-01 to 2025-12-31.
+awk 'BEGIN {
+  split("31 28 31 30 31 30 31 31 30 31 30 31", days)
+  for (m = 1; m <= 12; m++) for (d = 1; d <= days[m]; d++) {
+    if (n++ % 7 == 0) printf "2025-%02d-%02d\n", m, d
+  }
+}' > weeks
+{ echo date,quantity; sed 's/$/,1000000000/' weeks; } > demand
+for day in $(cat weeks); do "$PROGRAM" issue book --demand demand --date "$day" > out; done
+grep -qF 'Cost of stopping now: 53,000,000,000,000,000,000.00' out
+
+awk '{ week[NR - 1] = $0 } END {
+  print "date,quantity"
+  for (n = 0; n < 1000000; n++) print week[n % 53] ",50000"
+}' weeks > demand
+awk 'BEGIN {
+  print "note,date,quantity"
+  for (n = 0; n < 100000; n++) print "DN-" n ",2025-06-02,1000000000"
+}' > receipts
+for _ in 1 2; do "$PROGRAM" issue book --demand demand --receipts receipts --date 2026-01-07 > out; done
+grep -qF 'Release 54 ' out
+grep -qF 'Received: 100,000,000,000,000. Surplus: 99,947,000,000,000.' out
+
+"$PROGRAM" agree book --week 2025-01-01 --quantity 0 --reference call --date 2026-01-07 > out
+grep -qF 'Surplus: 99,948,000,000,000.' out
+[ "$("$PROGRAM" show book --csv | wc -l)" -eq 54 ]
+[ "$("$PROGRAM" history book | wc -l)" -eq 59 ]
+echo "the largest agreement took $(( $(date +%s) - start )) s"
