@@ -49,8 +49,10 @@ fn issue(path: Path, options: Issue) -> Text {
     current.issue(dates, demand.by_week, receipts.rows)
   } else {
     refuse_future(dates)
-    current =
-      storage.update(path, (edit latest) => latest.issue(dates, demand.by_week, receipts.rows))
+    current = storage.update(path, (edit latest) => {
+      if latest.terms != current.terms { fail error.other("the book was replaced during this run") }
+      latest.issue(dates, demand.by_week, receipts.rows)
+    })
   }
 
   warning = if options.dry_run { "Dry run: this release hasn't been saved.\n" } else { "" }

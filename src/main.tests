@@ -185,7 +185,9 @@ test "a damaged book is refused and left alone, as is one with a frozen week edi
     saved = read_file("book") else panic("the book was saved")
     first_week = "\"packs\": [\n        10,"
     (before, some(after)) = saved.cut_text(first_week) else panic("the book has packs")
-    damaged = each("", saved.first_bytes(300), before + first_week.replace("10", "11") + after)
+    no_baseline = saved.replace(`"baseline": 0`, `"baseline": 9`)
+    damaged =
+      each("", no_baseline, saved.first_bytes(300), before + first_week.replace("10", "11") + after)
     write_file("book", damaged)
     failed = run_command(each(Change.all).arguments)
     expect failed.exit_code == 1 and failed.stderr.starts_with("calloff: the book is damaged")
