@@ -19,7 +19,31 @@
    schedule that stood when the week began.
 3. Everything due so far, minus everything received so far, is exactly the backlog or surplus. No
    delivery is counted twice.
-4. The supplier is only ever asked for whole packs.
+4. Every week's quantity is a whole number of packs.
 5. A new schedule leaves me short only where no permitted schedule could do better, and I'm told.
 6. The most material that I ever authorized is never forgotten, however far demand falls.
 7. A release is never lost or rewritten, even by a crash or by two runs at once.
+
+## Other rules
+
+- Every week begins on the weekday of the agreement's start, and "today" is the local date.
+- The first release may ask for anything from its own week on, and for nothing in earlier weeks.
+- A week that becomes frozen keeps its last quantity. One that becomes flexible is measured against
+  its last forecast. Skipped weeks don't save up their percentages.
+- The percentage is rounded toward the earlier quantity, to whole packs.
+- Parts are called off as late as possible, but earlier where a later week can't rise far enough.
+- A backlog stays owed and isn't ordered again. Stock and shortages assume that it arrives this week.
+  Unmet demand carries over, so a week's shortage includes those before it.
+- Receipts fill the oldest weeks first, so what's left to deliver may be part of a pack.
+- An agreed flexible week holds for the rest of the week in which it was agreed. A forecast week
+  can't be agreed. An agreement replans no other week, and authorizes material for no further weeks.
+- Every saved release counts toward the highest authorization, even if a rerun takes it back.
+- A command that would repeat the last release, on the same date, makes no new one.
+- Only a dry run may be dated after today. After the agreement ends, `issue` still records receipts.
+- Demand outside the agreement's weeks is left out, and the report says how much. A demand file with
+  no row for the part is refused.
+- Receipts are refused if a note is listed twice, differs from its record, is dated after the release
+  or before both the start and the first release, or if the total would be negative.
+- A book's terms can't be changed. An agreement has at most 53 weeks. A week's demand, a receipt and
+  a price are at most a billion, and a pack at most a million.
+- Prices have up to four decimal places and no currency. Each cost is rounded to two, a half upward.
