@@ -1,157 +1,275 @@
-// Runs random weeks of work through a Book, and through a slow model that's written from the rules
-// and calls none of the program's code.
+// A slow model of the program, which is written from the rules and calls none of its code.
 
-import ./book { Book }
-import ./helpers { in_week, last_packs, sample_terms }
+import time
+import ./helpers { in_week }
 import ./ledger { Receipt }
-import ./liability
-import ./supply
-import ./terms { Quantity, Terms }
+import ./terms { Price, Quantity, Terms }
 
-const weeks = 8
+pub const weeks = 8
 const ample = 200  // More packs than any generated demand needs.
 
-type Few = Int where 0 <= it <= 3
-type Parts = Int where 0 <= it <= 20
-type Slot = Int where 0 <= it < weeks
-type Share = Int where 0 <= it <= 100
+// Every day is counted from the start of the agreement.
+pub type Request =
+  | issue(day: Int, demand: List<Quantity?>, receipts: List<Receipt>)
+  | agree(day: Int, about_day: Int, parts: Quantity)
 
-data Setup { pack: Few, frozen: Few, flexible: Few, extra: Few, percent: Share, stock: Parts }
-type Step = wait(days: Slot) | issue(demand: [Parts?; 8], delivered: Parts) | agree(Slot, Parts)
-
-type Model {
-  terms: Terms,
-  now: Int = -1,
-  standing: List<Int>? = none,
-  opening: List<Int>? = none,
-  agreed: Set<Int> = Set(),
-  demand: List<Int> = List.filled(weeks, 0),
-  received: Int = 0,
-  horizon: Int = 0,
-  peak: Int = 0,
+data Issued {
+  day: Int,
+  packs: List<Int>,
+  demand: List<Int>,
+  received: Int,
+  horizon: Int,  // Material is authorized for the weeks before this one.
+  agreed_week: Int?,
 }
 
-fn Model.move_to(edit self, now: Int) {
-  if now == @now { return }
-  @now = now
-  @opening = @standing
-  @agreed = Set()
-}
+pub data Model { terms: Terms, issued: List<Issued> = [], receipts: List<Receipt> = [] }
 
-fn Model.permits(self, week: Int, packs: Int) -> Bool {
-  standing = @standing else return week >= @now or packs == 0
-  opening = @opening else panic("there has been a release")
-  if week - @now < @terms.frozen_weeks or @agreed.has(week) { return packs == standing[week] }
-  if week - @now >= @terms.frozen_weeks + @terms.flexible_weeks { return true }
-  opening[week] * (100 - @terms.percent) <= packs * 100 <= opening[week] * (100 + @terms.percent)
-}
+pub fn date_of(day: Int) -> time.Date { in_week(0, day).effective }
 
-// For each week, how many more packs would have to be called off by then.
-fn Model.missing(self, schedule: [Int]) -> List<Int> {
-  List.filled_by(weeks, week => {
-    need = @demand[..week + 1].sum() - @terms.opening_stock
-    var more = 0
-    loop {
-      parts = (schedule[..week + 1].sum() + more) * @terms.pack_size
-      if parts >= need or need <= @received < parts + @terms.pack_size { return more }
-      more += 1
+fn Issued.week(self) -> Int { @day.floor_div(7) }
+
+// Returns false, and changes nothing, if the request has to be refused.
+pub fn Model.apply(edit self, request: Request) -> Bool {
+  next = match request {
+    :issue(day, listed, receipts) => {
+      if not (@accepts_day(day) and @accepts_receipts(day, receipts)) { return false }
+      for receipt in receipts { @receipts.push_unique(receipt) }
+      @planned(day, listed)
     }
-  })
+    :agree(day, about_day, parts) => {
+      week = about_day.floor_div(7)
+      var last = copy @issued.last() else return false
+      if not (@accepts_day(day) and 0 <= week < weeks) { return false }
+      if @zone(week, day.floor_div(7)) == "forecast" { return false }
+      if parts % @terms.pack_size != 0 { return false }
+      last.packs[week] = parts / @terms.pack_size
+      Issued { ..last, day, agreed_week: week }
+    }
+  }
+
+  if @issued.last() != next { @issued.push(next) }
+  true
+}
+
+fn Model.accepts_day(self, day: Int) -> Bool { @issued.all(release => release.day <= day) }
+
+fn Model.accepts_receipts(self, day: Int, receipts: [Receipt]) -> Bool {
+  earliest = date_of(min(@issued.first()?.day else day, 0))
+  fresh = receipts.filter(receipt => not @receipts.has(receipt))
+  receipts.all(receipt => receipts.count(other => other.note == receipt.note) == 1)
+    and receipts.all(receipt => earliest <= receipt.date <= date_of(day))
+    and fresh.all(receipt => @receipts.all(known => known.note != receipt.note))
+    and (@receipts + fresh).sum(receipt => receipt.quantity) >= 0
+}
+
+fn Model.zone(self, week: Int, now: Int) -> Text {
+  if week < now { return "past" }
+  if week < now + @terms.frozen_weeks { return "frozen" }
+  if week < now + @terms.frozen_weeks + @terms.flexible_weeks { "flexible" } else { "forecast" }
+}
+
+// The index of the release that stood when the week began, or else of the first.
+fn Model.opening(self, now: Int) -> Int {
+  @issued.find_last_where(release => release.week() < now) else 0
+}
+
+fn Model.permits(self, now: Int, week: Int, packs: Int) -> Bool {
+  if packs < 0 { return false }
+  standing = @issued.last() else return week >= now or packs == 0
+  is_agreed = @issued.any(release => release.week() == now and release.agreed_week == week)
+  ahead = week - now
+  if ahead < @terms.frozen_weeks or is_agreed { return packs == standing.packs[week] }
+  if ahead >= @terms.frozen_weeks + @terms.flexible_weeks { return true }
+  was = @issued[@opening(now)].packs[week]
+  was * (100 - @terms.percent) <= packs * 100 <= was * (100 + @terms.percent)
 }
 
 // Starts from the most that's permitted, and takes packs away, earliest first, while no week
 // suffers.
-fn Model.plan(self) -> List<Int> {
-  var schedule = List.filled(weeks, 0)
+fn Model.planned(self, day: Int, listed: [Quantity?]) -> Issued {
+  now = day.floor_div(7)
+  var next = Issued {
+    day,
+    packs: List.filled(weeks, 0),
+    demand: List.filled(weeks, 0),
+    received: @receipts.sum(receipt => receipt.quantity),
+    horizon: now + @terms.material_weeks,
+    agreed_week: none,
+  }
+
   for week in 0..weeks {
-    for packs in 0..=max(ample, 2 * (@opening?.get(week) else 0)) {
-      if @permits(week, packs) { schedule[week] = packs }
+    if week < now and @issued.last() is some(last) { next.demand[week] = last.demand[week] }
+    if listed[week] is some(parts) { next.demand[week] = parts }
+    for packs in 0..=max(ample, 2 * (@issued.get(@opening(now))?.packs.get(week) else 0)) {
+      if @permits(now, week, packs) { next.packs[week] = packs }
     }
   }
 
-  unavoidable = @missing(schedule)
+  unavoidable = @missing(next)
   for week in 0..weeks {
-    while schedule[week] > 0 and @permits(week, schedule[week] - 1) {
-      schedule[week] -= 1
-      if @missing(schedule) != unavoidable {
-        schedule[week] += 1
+    while @permits(now, week, next.packs[week] - 1) {
+      next.packs[week] -= 1
+      if @missing(next) != unavoidable {
+        next.packs[week] += 1
         break
       }
     }
   }
 
-  schedule
+  next
 }
 
-fn Model.release(edit self, schedule: [Int]) {
-  @standing = copy schedule
-  if @opening is none { @opening = copy schedule }
-  @peak = max(@peak, @parts_before(@horizon))
+// For each week, how many more packs would have to be called off by then.
+fn Model.missing(self, release: Issued) -> List<Int> {
+  List.filled_by(weeks, week => {
+    need = release.demand[..week + 1].sum() - @terms.opening_stock
+    var more = 0
+    loop {
+      parts = @parts_before(release, week + 1) + more * @terms.pack_size
+      if parts >= need or need <= release.received < parts + @terms.pack_size { return more }
+      more += 1
+    }
+  })
 }
 
-fn Model.parts_before(self, week: Int) -> Int {
-  var parts = 0
-  for each, packs in @standing else [] {
-    if each < week { parts += packs * @terms.pack_size }
+fn Model.parts_before(self, release: Issued, week: Int) -> Int {
+  release.packs.first_items(max(week, 0)).sum() * @terms.pack_size
+}
+
+// What the supplier still has to bring for the weeks before this one.
+fn Model.owed_before(self, release: Issued, week: Int) -> Int {
+  max(@parts_before(release, week) - release.received, 0)
+}
+
+fn Model.to_deliver(self, release: Issued, week: Int) -> Int {
+  @owed_before(release, week + 1) - @owed_before(release, week)
+}
+
+fn Model.stock(self, release: Issued, week: Int) -> Int {
+  @terms.opening_stock
+    + release.received
+    + @owed_before(release, week + 1)
+    - release.demand[..week + 1].sum()
+}
+
+// Drops the layout, which the report's own tests cover, and keeps every word and figure.
+pub fn plain_lines(text: Str) -> List<Text> {
+  text.replace(",", "")
+    .lines()
+    .map(line => line.words().list().join(" "))
+    .filter(line => not line.is_empty())
+}
+
+// The report on the release at this index, as `plain_lines` would leave it.
+pub fn Model.report(self, at: Int) -> List<Text> {
+  release = @issued[at]
+  now = release.week()
+  due = @parts_before(release, now)
+  balance = match (due - release.received).sign() {
+    1 => "Backlog: {due - release.received}."
+    0 => "No backlog or surplus."
+    else => "Surplus: {release.received - due}."
   }
 
-  parts
-}
-
-test "a book agrees with the model after every step" (setup: Setup, steps: List<Step>) {
-  set_time_limit(120s)
-  agreed = Terms {
-    ..sample_terms(),
-    pack_size: setup.pack + 1,
-    frozen_weeks: setup.frozen,
-    flexible_weeks: setup.flexible,
-    material_weeks: setup.frozen + setup.extra,
-    percent: setup.percent,
-    opening_stock: setup.stock,
+  var lines: List<Text> = ["Release {at + 1} of {date_of(release.day)}: BR-7 from Acme"]
+  if release.agreed_week is some(week) {
+    lines.push("Agreed for the week of {date_of(7 * week)}: mail")
+  } else if now >= weeks {
+    lines.push("The agreement ended on {date_of(7 * weeks - 1)}.")
+  } else if at > 0 {
+    opening = @opening(now) + 1
+    lines.push("Flexible weeks are within {@terms.percent}% of release {opening} unless agreed.")
   }
 
-  var real = Book.new(agreed), model = Model { terms: agreed }, day = -3
-  for number, step in steps {
-    dates = in_week(0, day)
-    match step {
-      :wait(days) => {
-        day += days
-        model.move_to(day.floor_div(7))
-        continue
-      }
-      :issue(demand, delivered) => {
-        var fresh = List<Quantity?>()
-        for week, listed in demand {
-          fresh.push(if listed is some(parts) { some(parts) } else { none })
-          if listed is not none or week >= model.now { model.demand[week] = listed else 0 }
-        }
+  lines.append(@table(at))
+  lines.push("Due before this week: {due}. Received: {release.received}. {balance}")
+  lines + @shortages(release) + @costs(at)
+}
 
-        real.issue(dates, fresh, [
-          Receipt { note: "{number}", date: dates.effective, quantity: delivered },
-        ])
-        model.received += delivered
-        model.horizon = model.now + agreed.material_weeks
-        model.release(model.plan())
-      }
-      :agree(week, packs) => {
-        var schedule = copy model.standing else continue
-        if week - model.now >= setup.frozen + setup.flexible { continue }
-        real.agree(dates, in_week(week).effective, packs * agreed.pack_size, "mail")
-        schedule[week] = packs
-        model.agreed.add(week)
-        model.release(schedule)
-      }
+fn Model.table(self, at: Int) -> List<Text> {
+  release = @issued[at]
+  var rows = "Week of Zone Demand Quantity Change Cumulative To deliver Stock\n"
+  for week, packs in release.packs {
+    zone = @zone(week, release.week())
+    change = (packs - @issued[max(at - 1, 0)].packs[week]) * @terms.pack_size
+    if zone == "past" and change == 0 and @to_deliver(release, week) == 0 { continue }
+    rows.add("{date_of(7 * week)} {zone} {release.demand[week]} {packs * @terms.pack_size} ")
+    if change != 0 {
+      rows.add(if change > 0 { "+{change}" } else { "{change}" })
     }
 
-    expect last_packs(real).map(packs => Int(packs)) == model.standing
-    last = real.releases[real.releases.size - 1]
-    owed = match supply.balance(agreed, last.packs, agreed.weeks_before(last.week), last.received) {
-      :backlog(parts) => parts
-      :level => 0
-      :surplus(parts) => -parts
-    }
-
-    expect owed == model.parts_before(model.now) - model.received
-    expect liability.as_of(real, real.releases.size - 1).peak == model.peak
+    rows.add(" {@parts_before(release, week + 1)} {@to_deliver(release, week)} ")
+    rows.add(if zone == "past" { "\n" } else { "{@stock(release, week)}\n" })
   }
+
+  if rows.count("\n") > 1 { plain_lines(rows) } else { [] }
+}
+
+fn Model.shortages(self, release: Issued) -> List<Text> {
+  if release.week() >= weeks { return [] }
+  var lines = List<Text>()
+  for week in max(release.week(), 0)..weeks {
+    short = -@stock(release, week)
+    if short > 0 {
+      lines.push("{short} short by the end of the week of {date_of(7 * week)}")
+    }
+  }
+
+  lines.insert(
+    0,
+    if lines.is_empty() {
+      "No shortages if all that's still to deliver arrives."
+    } else if release.agreed_week is none {
+      "Unavoidable shortages even if all that's still to deliver arrives:"
+    } else {
+      "Shortages which the next schedule may reduce:"
+    },
+  )
+  lines
+}
+
+// Goes through the parts one at a time, so that each is counted under one heading at most.
+fn Model.costs(self, at: Int) -> List<Text> {
+  release = @issued[at]
+  authorized = @issued[..at + 1].map(each => @parts_before(each, each.horizon))
+  peak = authorized.max() else panic("there's a release")
+  first = authorized.find(peak) else panic("some release gave the peak")
+  firm_end = @parts_before(release, release.week() + @terms.frozen_weeks)
+  end = @parts_before(release, weeks)
+  var firm = 0, material = 0, stranded = 0
+  for part in release.received..max(peak, end) {
+    if part < firm_end { firm += 1 } else if part < peak { material += 1 }
+    if part >= end { stranded += 1 }
+  }
+
+  (firm_cost, material_cost) = (cents(firm, @terms.price), cents(material, @terms.material_cost))
+  [
+    "Material authorized since the start: {parts(authorized[at])}",
+    "Most ever authorized: {parts(peak)} in release {first + 1} of {date_of(@issued[first].day)}",
+    "Authorized but no longer called off: {parts(stranded)} costing {money(cents(stranded, @terms.material_cost))}",
+    "Cost of stopping now: {money(firm_cost + material_cost)}",
+    "{money(firm_cost)} for {parts(firm)} overdue or frozen",
+    "{money(material_cost)} for the material of {material} more",
+  ]
+}
+
+fn cents(count: Int, each: Price) -> Int {
+  exact = count * Int(each.units)
+  exact / 100 + if exact % 100 >= 50 { 1 } else { 0 }
+}
+
+fn money(amount: Int) -> Text { "{amount / 100}.{amount / 10 % 10}{amount % 10}" }
+
+fn parts(count: Int) -> Text { count.with_noun("part", "parts").replace(",", "") }
+
+pub fn Model.suppliers_copy(self, at: Int) -> Text {
+  release = @issued[at]
+  var text = "part,release,week_of,zone,packs,quantity,cumulative,to_deliver,material_authorized\n"
+  for week, packs in release.packs {
+    text.add("BR-7,{at + 1},{date_of(7 * week)},{@zone(week, release.week())},{packs},")
+    text.add("{packs * @terms.pack_size},{@parts_before(release, week + 1)},")
+    text.add("{@to_deliver(release, week)},{if week < release.horizon { "yes" } else { "no" }}\n")
+  }
+
+  text
 }

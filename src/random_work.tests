@@ -1,0 +1,135 @@
+// Runs random weeks of work, with the mistakes that a planner might make, through a Book and
+// through the model.
+
+import ./book { Book }
+import ./export
+import ./helpers { in_week, sample_terms }
+import ./ledger { Receipt }
+import ./model { Model, Request, date_of, plain_lines, weeks }
+import ./report
+import ./terms { Money, Quantity, Terms }
+
+type Few = Int where 0 <= it <= 3
+type Parts = Int where 0 <= it <= 20
+type Slot = Int where 0 <= it < weeks
+type Share = Int where 0 <= it <= 100
+type Cost = Money where 0 <= it <= 100
+type FirstDay = Int where -10 <= it <= 10
+type Delivered = Int where -10 <= it <= 60
+
+pub data Setup {
+  pack: Few,
+  frozen: Few,
+  flexible: Few,
+  extra: Few,
+  percent: Share,
+  stock: Parts,
+  price: Cost,
+  material_cost: Cost,
+  first_day: FirstDay,
+}
+
+pub type Step =
+  | wait(days: Slot)
+  | skip(whole_weeks: Few)
+  | issue(demand: [Parts?; 8], delivered: Delivered)
+  | issue_with_all_receipts(demand: [Parts?; 8], delivered: Delivered)
+  | odd_issue(demand: [Parts?; 8], oddity: Oddity, by: Slot)
+  | agree(week: Slot, packs: Parts)
+  | odd_agreement(days_back: Few, about_week: FirstDay, parts: Parts)
+  | repeat
+
+// Whether one of these is refused is for the model to say.
+type Oddity = backdated | note_twice | other_quantity | other_date | old_receipt | future_receipt
+
+pub fn Setup.terms(self) -> Terms {
+  Terms {
+    ..sample_terms(),
+    pack_size: @pack + 1,
+    frozen_weeks: @frozen,
+    flexible_weeks: @flexible,
+    material_weeks: @frozen + @extra,
+    percent: @percent,
+    opening_stock: @stock,
+    price: @price,
+    material_cost: @material_cost,
+  }
+}
+
+// Turns the steps into requests. `check` gets each, whether the model accepted it, and the model as
+// it is afterward.
+pub fn play(setup: Setup, steps: [Step], check: fn(Request, Bool, Model)) -> Model {
+  var model = Model { terms: setup.terms() }, day: Int = setup.first_day, previous: Request? = none
+  for number, step in steps {
+    fresh = Receipt { note: "DN-{number}", date: date_of(day), quantity: 1 }
+    request: Request = match step {
+      :wait(days) => {
+        day += days
+        continue
+      }
+      :skip(whole_weeks) => {
+        day += 7 * whole_weeks
+        continue
+      }
+      :issue(demand, quantity) => :issue(day, listed(demand), [Receipt { ..fresh, quantity }])
+      :issue_with_all_receipts(demand, quantity) =>
+        :issue(day, listed(demand), [Receipt { ..fresh, quantity }] + model.receipts)
+      :odd_issue(demand, oddity, by) => {
+        known = model.receipts.get(by) else model.receipts.last() else fresh
+        :issue(if oddity is :backdated { day - by } else { day }, listed(demand), match oddity {
+          :backdated => []
+          :note_twice => [known, fresh, known]
+          :other_quantity => [fresh, Receipt { ..known, quantity: by }]
+          :other_date => [Receipt { ..known, date: date_of(day) }]
+          :old_receipt => [Receipt { ..fresh, date: date_of(-by) }]
+          :future_receipt => [Receipt { ..fresh, date: date_of(day + by) }]
+        })
+      }
+      :agree(week, packs) => :agree(day, 7 * week + number % 7, packs * (setup.pack + 1))
+      :odd_agreement(days_back, week, parts) => :agree(day - days_back, 7 * week, parts)
+      :repeat => copy previous else continue
+    }
+
+    is_accepted = model.apply(request)
+    check(request, is_accepted, model)
+    previous = request
+  }
+
+  model
+}
+
+fn listed(demand: [Parts?]) -> List<Quantity?> {
+  demand.map(each => if each is some(parts) { some(Quantity(parts)) } else { none })
+}
+
+// Returns false if the request is refused.
+fn carry_out(edit real: Book, request: Request) -> Bool {
+  {
+    match request {
+      :issue(day, demand, receipts) => real.issue(in_week(0, day), demand, receipts)
+      :agree(day, about_day, parts) =>
+        real.agree(in_week(0, day), date_of(about_day), parts, "mail")
+    }
+  } catch _ {
+    return false
+  }
+
+  true
+}
+
+test "a book agrees with the model after every step" (setup: Setup, steps: List<Step>) {
+  set_time_limit(120s)
+  var real = Book.new(setup.terms())
+  _ = play(setup, steps, (request, is_accepted, expected) => {
+    before = copy real
+    expect carry_out(edit real, request) == is_accepted
+    expect real.releases.size == expected.issued.size
+    if is_accepted {
+      at = real.releases.size - 1
+      expect plain_lines(report.describe_release(real, at)) == expected.report(at)
+      expect export.release_csv(real, at) == expected.suppliers_copy(at)
+    } else {
+      expect real == before
+    }
+  })
+}
