@@ -1,9 +1,12 @@
 // These tests run the real main on a simulated machine.
 import server/scenarios {
-  CommandResult, check_all_or_nothing, check_concurrent, move_clock, read_file, run_command,
-  write_file,
+  CommandResult, check_all_or_nothing, check_concurrent, move_clock, read_file, remove_file,
+  run_command, write_file,
 }
+import sim
 import ./helpers { in_week }
+import ./model { Request, date_of, plain_lines }
+import ./random_work { Setup, Step, play }
 
 const new_book = "new book --part BR-7 --supplier Acme --start 2026-01-05 --weeks 8 --pack 10 --frozen 2 --flexible 3 --percent 20 --price 4 --material-cost 1.5"
 
@@ -248,5 +251,112 @@ test "a book with no releases has terms, but nothing to show" with scenarios {
     created = output_of(new_book)
     expect output_of("history book") == created
     expect run_command("show book") == refused("no schedule has been issued yet")
+  })
+}
+
+test "a run is refused if its book is swapped or removed before it's locked" with scenarios {
+  in_second_week(() => {
+    _ = output_of(new_book.replace("new book", "new other").replace("01-05", "01-12"))
+    other = read_file("other") else panic("the book was saved")
+    ours = read_file("book") else panic("the book was saved")
+    is_removed = each(false, true)
+    var messages = Set<Text>()
+    for operation in 1..=60 {
+      write_file("book", ours)
+      (finished, swap) = sim.pause_at_file_operation(
+        operation,
+        1m,
+        () => run_command("issue book --demand high"),
+        _ => if is_removed { remove_file("book") } else { write_file("book", other) },
+      )
+
+      if operation == 60 { expect swap is none }  // So no operation was left out.
+      if finished.exit_code != 0 {
+        messages.add(finished.stderr)
+        expect read_file("book") == if is_removed { none } else { some(other) }
+      }
+    }
+
+    expect messages.keys()
+      == if is_removed {
+        ["calloff: \"book\": no such file or folder\n"]
+      } else {
+        ["calloff: the book was replaced during this run\n"]
+      }
+  })
+}
+
+test "input that would be miscounted is refused, with the reason" with scenarios {
+  (rows, message) = each(
+    ("B,2026-01-09,5\nB,2026-01-09,5", "delivery note B is listed twice"),
+    (
+      "A,2026-01-09,90",
+      "delivery note A was recorded as 95 on 2026-01-09. List the difference under a new note",
+    ),
+    ("B,2026-01-04,5", "delivery note B is from before the call-offs began, on 2026-01-05"),
+    ("B,2026-01-09,-96", "more parts would have been returned than received"),
+  )
+  in_second_week(() => {
+    _ = output_of("issue book --demand high --receipts receipts")
+    write_file("more", "note,date,quantity\n{rows}\n")
+    expect run_command("issue book --demand high --receipts more") == refused(message)
+  })
+}
+
+// Writes the files that the request needs, and returns its command line.
+fn command_for(request: Request) -> Text {
+  match request {
+    :issue(day, demand, receipts) => {
+      // The row from last year keeps the file from being empty. Each week is split over two days.
+      var rows = "date,quantity\n2025-01-01,0\n", notes = "note,date,quantity\n"
+      for week, listed in demand {
+        parts = listed else continue
+        rows.add("{date_of(7 * week + 6)},{parts / 3}\n{date_of(7 * week)},{parts - parts / 3}\n")
+      }
+
+      for receipt in receipts {
+        notes.add("{receipt.note},{receipt.date},{receipt.quantity}\n")
+      }
+
+      write_file("demand", rows)
+      write_file("receipts", notes)
+      "issue book --demand demand --receipts receipts --date {date_of(day)}"
+    }
+    :agree(day, about_day, parts) => "agree book --week {date_of(about_day)} --quantity {parts} --reference mail --date {date_of(day)}"
+  }
+}
+
+type Steps = List<Step> where it.size <= 12
+
+test "the commands agree with the model, and each release is shown again as it was issued" (
+  setup: Setup,
+  steps: Steps,
+) with scenarios {
+  set_time_limit(120s)
+  agreed = setup.terms()
+  with_tool(() => {
+    _ = output_of(
+      [
+        "new book --part BR-7 --supplier Acme --start {agreed.start} --weeks {agreed.weeks}",
+        "--pack {agreed.pack_size} --frozen {agreed.frozen_weeks} --flexible {agreed.flexible_weeks}",
+        "--percent {agreed.percent} --material-weeks {agreed.material_weeks} --price {agreed.price}",
+        "--material-cost {agreed.material_cost} --stock {agreed.opening_stock}",
+      ].join(" ")
+    )
+    final = play(setup, steps, (request, is_accepted, expected) => {
+      saved = read_file("book")
+      finished = run_command(command_for(request))
+      expect finished.exit_code == if is_accepted { 0 } else { 1 }
+      if is_accepted {
+        expect plain_lines(finished.stdout) == expected.report(expected.issued.size - 1)
+      } else {
+        expect finished.stdout == "" and read_file("book") == saved
+      }
+    })
+
+    for at in 0..final.issued.size {
+      expect plain_lines(output_of("show book --release {at + 1}")) == final.report(at)
+      expect output_of("show book --release {at + 1} --csv") == final.suppliers_copy(at)
+    }
   })
 }

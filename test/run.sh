@@ -36,6 +36,16 @@ before=$(date +%Y-%m-%d)
 "$PROGRAM" issue books/br7.json --demand demand.csv > out
 grep -qF -e "Release 14 of $before" -e "Release 14 of $(date +%Y-%m-%d)" out
 
+# These zones are 26 hours apart, so at least one of them is on another day than UTC.
+for zone in WEST12 EAST-14; do
+  rm -f local.json
+  "$PROGRAM" new local.json --part BR-7 --supplier Acme --start 2026-01-05 --pack 10 \
+    --frozen 2 --flexible 3 --percent 20 --price 4 --material-cost 1.5 > out
+  before=$(TZ=$zone date +%Y-%m-%d)
+  TZ=$zone "$PROGRAM" issue local.json --demand demand.csv > out
+  grep -qF -e "Release 1 of $before" -e "Release 1 of $(TZ=$zone date +%Y-%m-%d)" out
+done
+
 # Lost output has an exit code of its own.
 if [ -c /dev/full ]; then
   code=0
