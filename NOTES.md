@@ -32,6 +32,8 @@
   its last forecast. Skipped weeks don't save up their percentages.
 - The percentage is rounded toward the earlier quantity, to whole packs.
 - Parts are called off as late as possible, but earlier where a later week can't rise far enough.
+- Parts that came early are still called off in the weeks that use them, unless that would make the
+  supplier bring more, or sooner, than is needed. Then they stay a surplus for longer.
 - A backlog stays owed and isn't ordered again. Stock and shortages assume that it arrives this week.
   Unmet demand carries over, so a week's shortage includes those before it.
 - Receipts fill the oldest weeks first, so what's left to deliver may be part of a pack.

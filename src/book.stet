@@ -117,7 +117,7 @@ pub fn Book.issue(edit self, dates: Dates, fresh: [Quantity?], receipts: [Receip
     @ledger.deliveries.get(note) == delivery
   }
 
-  // The release that stands is for this date, and is only short where no week up to then has room.
+  // The release that stands is for this date, and is only short where more packs can't help.
   claim if succeeds {
     @releases.last() is some(last)
       and last.dates.effective == dates.effective
@@ -125,6 +125,9 @@ pub fn Book.issue(edit self, dates: Dates, fresh: [Quantity?], receipts: [Receip
         supply.stock_after(@terms, last.packs, last.demand, last.received, week) >= 0
           or last.packs[..week + 1].sum()
             == (old self).allowances(last.week)[..week + 1].sum(each => each.most)
+          or last.received
+            >= (old self).allowances(last.week)[..week + 1].sum(each => each.most)
+              * @terms.pack_size
       }
   }
 

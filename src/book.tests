@@ -139,3 +139,24 @@ test "repeating a command makes no second release" {
   for _ in 0..2 { book.agree(in_week(1), day_in(1), 0, "mail 22") }
   expect book.releases.size == 3
 }
+
+test "a week isn't raised for parts that have arrived, if that would bring more than is needed" {
+  var book = sample_book()
+  early = receipt("A", "2026-01-06", 400)
+  book.issue(in_week(0, 1), [100, 100, 200, 0, 0, 0, 0, 0], [early])
+  expect last_packs(book) == [10, 10, 8, 8, 8, 0, 0, 0]
+}
+
+test "otherwise parts that came early stay in the weeks that need them" {
+  var book = sample_book()
+  early = receipt("A", "2026-01-06", 400)
+  book.issue(in_week(0, 1), [100, 100, 120, 100, 100, 100, 0, 0], [early])
+  expect last_packs(book) == [10, 10, 12, 10, 10, 10, 0, 0]
+}
+
+test "a short week isn't raised if even its most has already arrived" {
+  var book = sample_book()
+  early = receipt("A", "2026-01-06", 320)
+  book.issue(in_week(0, 1), [100, 100, 150, 0, 0, 0, 0, 0], [early])
+  expect last_packs(book) == [10, 10, 8, 8, 8, 0, 0, 0]
+}

@@ -84,8 +84,8 @@ fn Model.permits(self, now: Int, week: Int, packs: Int) -> Bool {
   was * (100 - @terms.percent) <= packs * 100 <= was * (100 + @terms.percent)
 }
 
-// Starts from the most that's permitted, and takes packs away, earliest first, while no week
-// suffers.
+// Starts from the most that's permitted, and takes packs away, earliest first, while no week gets
+// shorter.
 fn Model.planned(self, day: Int, listed: [Quantity?]) -> Issued {
   now = day.floor_div(7)
   var next = Issued {
@@ -105,31 +105,44 @@ fn Model.planned(self, day: Int, listed: [Quantity?]) -> Issued {
     }
   }
 
-  unavoidable = @missing(next)
+  unavoidable = @shortfalls(next)
   for week in 0..weeks {
     while @permits(now, week, next.packs[week] - 1) {
       next.packs[week] -= 1
-      if @missing(next) != unavoidable {
+      if @shortfalls(next) != unavoidable {
         next.packs[week] += 1
         break
       }
     }
   }
 
-  next
+  @with_early_parts_placed(next)
 }
 
-// For each week, how many more packs would have to be called off by then.
-fn Model.missing(self, release: Issued) -> List<Int> {
-  List.filled_by(weeks, week => {
-    need = release.demand[..week + 1].sum() - @terms.opening_stock
-    var more = 0
-    loop {
-      parts = @parts_before(release, week + 1) + more * @terms.pack_size
-      if parts >= need or need <= release.received < parts + @terms.pack_size { return more }
-      more += 1
+fn Model.shortfalls(self, release: Issued) -> List<Int> {
+  List.filled_by(weeks, week => max(-@stock(release, week), 0))
+}
+
+// Calls off the parts that came early in the weeks that use them, a pack at a time, for as long as
+// that changes nothing for the supplier.
+fn Model.with_early_parts_placed(self, leanest: Issued) -> Issued {
+  now = leanest.week()
+  var placed = copy leanest
+  for week in 0..weeks {
+    while @parts_before(placed, week + 1) < placed.demand[..week + 1].sum() - @terms.opening_stock {
+      var moved = copy placed
+      all = List.filled_by(weeks, each => each)
+      into =
+        all[..week + 1].last_where(each => @permits(now, each, placed.packs[each] + 1)) else break
+      moved.packs[into] += 1
+      from = all[week + 1..].first_where(each => @permits(now, each, placed.packs[each] - 1))
+      if from is some(later) { moved.packs[later] -= 1 }
+      if all.any(each => @to_deliver(moved, each) != @to_deliver(leanest, each)) { break }
+      placed = moved
     }
-  })
+  }
+
+  placed
 }
 
 fn Model.parts_before(self, release: Issued, week: Int) -> Int {

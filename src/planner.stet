@@ -1,6 +1,6 @@
 // Chooses each week's packs, given how far each week may move and how much is needed by then.
 
-import ./terms { Packs, Percent, max_packs, max_weeks }
+import ./terms { Packs, Percent, Received, max_packs, max_weeks }
 
 pub data Allowance { least: Packs, most: Packs } where least <= most
 
@@ -65,4 +65,41 @@ fn pull_forward(allowances: [Allowance], needs: [Packs]) -> List<Packs> {
   }
 
   targets
+}
+
+// Plans for a supplier who has already brought some whole packs, perhaps ahead of time. Those are
+// called off in the weeks that use them, unless later weeks can't fall to make up for it, since the
+// supplier would then bring more than is needed.
+pub fn plan_after(allowances: [Allowance], needs: [Packs], arrived: Received) -> List<Packs> {
+  require allowances.size == needs.size <= max_weeks
+  claim is_allowed(result, allowances)
+  claim every week in 0..needs.size {
+    max(result[..week + 1].sum(), arrived)
+      >= min(needs[week], allowances[..week + 1].sum(each => each.most))
+  }
+
+  unmet: List<Packs> = List.filled_by(needs.size, week => {
+    reachable = min(needs[week], allowances[..week + 1].sum(each => each.most))
+    if reachable > arrived { reachable } else { 0 }
+  })
+
+  limits = highest_totals(allowances, plan(allowances, unmet), arrived)
+  wanted: List<Packs> = List.filled_by(needs.size, week => min(needs[week], limits[week]))
+  plan(allowances, wanted)
+}
+
+// Returns how high each week's running total can go, before the supplier has to bring more by some
+// week than under `leanest`.
+fn highest_totals(allowances: [Allowance], leanest: [Packs], arrived: Received) -> List<Int> {
+  require allowances.size == leanest.size <= max_weeks
+  proved require is_allowed(leanest, allowances)
+  claim result.size == leanest.size
+  claim every week, total in result { total >= leanest[..week + 1].sum() }
+
+  var totals = List.filled_by(leanest.size, week => max(leanest[..week + 1].sum(), arrived))
+  for week in reverse 1..leanest.size {
+    totals[week - 1] = min(totals[week - 1], totals[week] - allowances[week].least)
+  }
+
+  totals
 }

@@ -61,3 +61,24 @@ test "no other schedule is less short, or as good with fewer packs by any week" 
     expect not (is_as_good and has_fewer)
   }
 }
+
+test "no schedule that meets as many needs has the supplier bring less, given what has arrived" (
+  weeks: [SmallWeek; 4],
+  arrived: Need,
+) {
+  allowances = weeks.map(week => between(week.least, week.least + week.room))
+  needs: List<Packs> = weeks.map(week => week.need)
+  chosen = plan_after(allowances, needs, arrived)
+  for other in every_schedule(allowances) {
+    var is_as_good = true, brings_less = false
+    for week, need in needs {
+      ours = max(chosen[..week + 1].sum(), arrived)
+      theirs = max(other[..week + 1].sum(), arrived)
+      expect min(ours, need) >= min(theirs, need)
+      if min(theirs, need) < min(ours, need) { is_as_good = false }
+      if theirs < ours { brings_less = true }
+    }
+
+    expect not (is_as_good and brings_less)
+  }
+}

@@ -117,8 +117,7 @@ fn carry_out(edit real: Book, request: Request) -> Bool {
   true
 }
 
-test "a book agrees with the model after every step" (setup: Setup, steps: List<Step>) {
-  set_time_limit(120s)
+fn compare_with_model(setup: Setup, steps: [Step]) {
   var real = Book.new(setup.terms())
   _ = play(setup, steps, (request, is_accepted, expected) => {
     before = copy real
@@ -132,4 +131,20 @@ test "a book agrees with the model after every step" (setup: Setup, steps: List<
       expect real == before
     }
   })
+}
+
+test "a book agrees with the model after every step" (setup: Setup, steps: List<Step>) {
+  set_time_limit(120s)
+  compare_with_model(setup, steps)
+}
+
+// Random work seldom has a surplus that reaches into weeks which can still move.
+test "it also agrees after a large early delivery" (
+  setup: Setup,
+  demand: [Parts?; 8],
+  early: Delivered,
+) {
+  set_time_limit(120s)
+  movable = Setup { ..setup, frozen: setup.frozen / 2, flexible: 3, percent: 50, first_day: 0 }
+  compare_with_model(movable, [:issue([some(8); 8], 0), :issue(demand, early)])
 }

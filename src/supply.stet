@@ -100,13 +100,14 @@ pub fn best_schedule(
   claim every week in 0..demand.size {
     stock_after(terms, result, demand, received, week) >= 0
       or result[..week + 1].sum() == allowances[..week + 1].sum(each => each.most)
+      or received >= allowances[..week + 1].sum(each => each.most) * terms.pack_size
   }
 
   needs = List.filled_by(demand.size, week => {
     needed_packs(demand[..week + 1].sum() - terms.opening_stock, terms.pack_size, received)
   })
 
-  planner.plan(allowances, needs)
+  planner.plan_after(allowances, needs, arrived: received / terms.pack_size)
 }
 
 // Wherever the best schedule leaves the factory short, every allowed one leaves it at least as
