@@ -35,6 +35,12 @@ pub fn plan(allowances: [Allowance], needs: [Packs]) -> List<Packs> {
     result[..week + 1].sum() >= min(needs[week], allowances[..week + 1].sum(each => each.most))
   }
 
+  // A week is only above its least for the sake of some need.
+  claim every week in 0..needs.size {
+    result[week] == allowances[week].least
+      or result[..week + 1].sum() <= pull_forward(allowances, needs)[week]
+  }
+
   targets = pull_forward(allowances, needs)
   var schedule = List<Packs>(), total = 0
   for week, allowance in allowances {
@@ -42,6 +48,10 @@ pub fn plan(allowances: [Allowance], needs: [Packs]) -> List<Packs> {
     invariant every done in 0..week {
       schedule[..done + 1].sum()
         >= min(targets[done], allowances[..done + 1].sum(each => each.most))
+    }
+
+    invariant every done in 0..week {
+      schedule[done] == allowances[done].least or schedule[..done + 1].sum() <= targets[done]
     }
 
     packs = (targets[week] - total).clamp(allowance.least, allowance.most)
@@ -58,6 +68,10 @@ fn pull_forward(allowances: [Allowance], needs: [Packs]) -> List<Packs> {
   claim result.size == needs.size
   claim every week in 0..needs.size { result[week] >= needs[week] }
   claim every week in 1..needs.size { result[week - 1] >= result[week] - allowances[week].most }
+  claim every week in 0..needs.size {
+    result[week] == needs[week]
+      or (week + 1 < needs.size and result[week] == result[week + 1] - allowances[week + 1].most)
+  }
 
   var targets = copy needs
   for week in reverse 1..needs.size {
@@ -67,15 +81,34 @@ fn pull_forward(allowances: [Allowance], needs: [Packs]) -> List<Packs> {
   targets
 }
 
+// Counting the packs that have arrived, each need is met as far as any allowed schedule could.
+pub spec fn meets_needs(
+  schedule: [Packs],
+  allowances: [Allowance],
+  needs: [Packs],
+  arrived: Int,
+) -> Bool {
+  schedule.size == allowances.size == needs.size and every week in 0..needs.size {
+    max(schedule[..week + 1].sum(), arrived)
+      >= min(needs[week], allowances[..week + 1].sum(each => each.most))
+  }
+}
+
 // Plans for a supplier who has already brought some whole packs, perhaps ahead of time. Those are
 // called off in the weeks that use them, unless later weeks can't fall to make up for it, since the
 // supplier would then bring more than is needed.
 pub fn plan_after(allowances: [Allowance], needs: [Packs], arrived: Received) -> List<Packs> {
   require allowances.size == needs.size <= max_weeks
   claim is_allowed(result, allowances)
-  claim every week in 0..needs.size {
-    max(result[..week + 1].sum(), arrived)
-      >= min(needs[week], allowances[..week + 1].sum(each => each.most))
+  claim meets_needs(result, allowances, needs, arrived)
+
+  // No schedule that meets as many needs has the supplier bring less by any week.
+  claim every other: List<Packs> {
+    if is_allowed(other, allowances) and meets_needs(other, allowances, needs, arrived) {
+      every week in 0..needs.size {
+        result[..week + 1].sum() <= max(other[..week + 1].sum(), arrived)
+      }
+    }
   }
 
   unmet: List<Packs> = List.filled_by(needs.size, week => {
@@ -83,8 +116,22 @@ pub fn plan_after(allowances: [Allowance], needs: [Packs], arrived: Received) ->
     if reachable > arrived { reachable } else { 0 }
   })
 
-  limits = highest_totals(allowances, plan(allowances, unmet), arrived)
+  leanest = plan(allowances, unmet)
+  limits = highest_totals(allowances, leanest, arrived)
   wanted: List<Packs> = List.filled_by(needs.size, week => min(needs[week], limits[week]))
+  proof plan_stays_under(allowances, wanted, limits)
+  prove every other: List<Packs> {
+    if is_allowed(other, allowances) and meets_needs(other, allowances, needs, arrived) {
+      every week in 0..needs.size { leanest[..week + 1].sum() <= other[..week + 1].sum() }
+    }
+  } by {
+    plan_stays_under(
+      allowances,
+      unmet,
+      range_list(0, needs.size).map(week => other[..week + 1].sum()),
+    )
+  }
+
   plan(allowances, wanted)
 }
 
@@ -94,7 +141,13 @@ fn highest_totals(allowances: [Allowance], leanest: [Packs], arrived: Received) 
   require allowances.size == leanest.size <= max_weeks
   proved require is_allowed(leanest, allowances)
   claim result.size == leanest.size
-  claim every week, total in result { total >= leanest[..week + 1].sum() }
+  claim every week, total in result {
+    leanest[..week + 1].sum() <= total <= max(leanest[..week + 1].sum(), arrived)
+  }
+
+  claim every week in 1..result.size {
+    allowances[week].least <= result[week] - result[week - 1] <= allowances[week].most
+  }
 
   var totals = List.filled_by(leanest.size, week => max(leanest[..week + 1].sum(), arrived))
   for week in reverse 1..leanest.size {
@@ -102,4 +155,18 @@ fn highest_totals(allowances: [Allowance], leanest: [Packs], arrived: Received) 
   }
 
   totals
+}
+
+// A plan stays under any running totals that meet the needs and move as the allowances let them.
+proof fn plan_stays_under(allowances: [Allowance], needs: [Packs], totals: [Int]) {
+  require allowances.size == needs.size <= max_weeks, totals.size == needs.size
+  require totals.size == 0 or totals[0] >= allowances[0].least
+  require every week in 0..totals.size { totals[week] >= needs[week] }
+  require every week in 1..totals.size {
+    allowances[week].least <= totals[week] - totals[week - 1] <= allowances[week].most
+  }
+
+  claim every week in 0..totals.size { plan(allowances, needs)[..week + 1].sum() <= totals[week] }
+
+  prove every week in 0..totals.size { pull_forward(allowances, needs)[week] <= totals[week] }
 }

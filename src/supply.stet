@@ -89,6 +89,28 @@ pub fn projected_stock(
   })
 }
 
+// Wherever `packs` leaves the factory short, `other` leaves it at least as short.
+pub spec fn is_never_shorter(
+  terms: Terms,
+  packs: [Packs],
+  other: [Packs],
+  demand: [Quantity],
+  received: Int,
+) -> Bool {
+  packs.size == other.size == demand.size and every week in 0..demand.size {
+    stock_after(terms, packs, demand, received, week)
+      >= min(stock_after(terms, other, demand, received, week), 0)
+  }
+}
+
+// By no week does `packs` have the supplier bring more than `other` does.
+pub spec fn never_brings_more(terms: Terms, packs: [Packs], other: [Packs], received: Int) -> Bool {
+  packs.size == other.size and every week in 0..packs.size {
+    packs[..week + 1].sum() * terms.pack_size
+      <= max(other[..week + 1].sum() * terms.pack_size, received)
+  }
+}
+
 pub fn best_schedule(
   terms: Terms,
   allowances: [Allowance],
@@ -101,6 +123,13 @@ pub fn best_schedule(
     stock_after(terms, result, demand, received, week) >= 0
       or result[..week + 1].sum() == allowances[..week + 1].sum(each => each.most)
       or received >= allowances[..week + 1].sum(each => each.most) * terms.pack_size
+  }
+
+  // Nothing is called off too much or too early: to bring less, a schedule has to be shorter.
+  claim every other: List<Packs> {
+    if is_allowed(other, allowances) and is_never_shorter(terms, other, result, demand, received) {
+      never_brings_more(terms, result, other, received)
+    }
   }
 
   needs = List.filled_by(demand.size, week => {
@@ -132,6 +161,7 @@ pub proof fn shortages_are_unavoidable(
 fn needed_packs(parts: Int, pack_size: PackSize, received: Received) -> Packs {
   require parts <= max_packs
   claim max(result * pack_size, received) >= parts
+  claim result <= received / pack_size or (parts > received and (result - 1) * pack_size < parts)
 
   packs = max(parts, 0).ceil_div(pack_size)
 
