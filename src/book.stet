@@ -3,7 +3,8 @@
 import json { Json }
 import time
 import ./ledger { Ledger, Receipt }
-import ./planner { Allowance }
+import ./planner { Allowance, is_allowed }
+import ./promises { has_demand, is_best, is_permitted, opening, permits }
 import ./supply
 import ./terms { Name, Packs, Quantity, Received, Terms, Week, WeekCount }
 
@@ -117,18 +118,13 @@ pub fn Book.issue(edit self, dates: Dates, fresh: [Quantity?], receipts: [Receip
     @ledger.deliveries.get(note) == delivery
   }
 
-  // The release that stands is for this date, and is only short where more packs can't help.
+  // The release that stands is for this date and this demand, and has the best permitted schedule.
   claim if succeeds {
     @releases.last() is some(last)
       and last.dates.effective == dates.effective
-      and every week in 0..@terms.weeks {
-        supply.stock_after(@terms, last.packs, last.demand, last.received, week) >= 0
-          or last.packs[..week + 1].sum()
-            == (old self).allowances(last.week)[..week + 1].sum(each => each.most)
-          or last.received
-            >= (old self).allowances(last.week)[..week + 1].sum(each => each.most)
-              * @terms.pack_size
-      }
+      and last.agreement is none
+      and has_demand(last, old @releases, fresh)
+      and is_best(@terms, old @releases, last)
   }
 
   now = @week_for(dates)
@@ -202,16 +198,33 @@ fn Book.earliest_delivery(self, dates: Dates) -> time.Date {
 
 // Reruns within a week share one baseline, so that their changes can't compound.
 fn Book.baseline(self, now: Week) -> Size {
+  claim if (@releases.last()?.week else now) <= now { result == opening(@releases, now) }
+
+  prove every at in 0..@releases.size { @releases[at].week <= @releases[@releases.size - 1].week }
+  prove every at in 0..@releases.size {
+    every earlier in 0..=at { @releases[earlier].week <= @releases[at].week }
+  }
+
   last = @releases.last() else return 0
   if last.week == now { last.baseline } else { @releases.size - 1 }
 }
 
 fn Book.allowances(self, now: Week) -> List<Allowance> {
+  proved require (@releases.last()?.week else now) <= now
+  claim result.size == @terms.weeks
+  claim every schedule: List<Packs> {
+    is_allowed(schedule, result) == is_permitted(@terms, @releases, now, schedule)
+  }
+
   List.filled_by(@terms.weeks, week => @allowance(week, now))
 }
 
 fn Book.allowance(self, week: Week, now: Week) -> Allowance {
   require @terms.has_week(week)
+  proved require (@releases.last()?.week else now) <= now
+  claim every packs: Packs {
+    (result.least <= packs <= result.most) == permits(@terms, @releases, now, week, packs)
+  }
 
   // Nothing has been promised before the first release.
   last = @releases.last()

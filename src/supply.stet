@@ -119,10 +119,10 @@ pub fn best_schedule(
 ) -> List<Packs> {
   require allowances.size == demand.size <= max_weeks
   claim is_allowed(result, allowances)
-  claim every week in 0..demand.size {
-    stock_after(terms, result, demand, received, week) >= 0
-      or result[..week + 1].sum() == allowances[..week + 1].sum(each => each.most)
-      or received >= allowances[..week + 1].sum(each => each.most) * terms.pack_size
+
+  // Every shortage is unavoidable.
+  claim every other: List<Packs> {
+    if is_allowed(other, allowances) { is_never_shorter(terms, result, other, demand, received) }
   }
 
   // Nothing is called off too much or too early: to bring less, a schedule has to be shorter.
@@ -137,24 +137,6 @@ pub fn best_schedule(
   })
 
   planner.plan_after(allowances, needs, arrived: received / terms.pack_size)
-}
-
-// Wherever the best schedule leaves the factory short, every allowed one leaves it at least as
-// short.
-pub proof fn shortages_are_unavoidable(
-  terms: Terms,
-  allowances: [Allowance],
-  demand: [Quantity],
-  received: Received,
-  other: [Packs],
-  week: Size,
-) {
-  require allowances.size == demand.size <= max_weeks, week < demand.size
-  require is_allowed(other, allowances)
-
-  spec best = best_schedule(terms, allowances, demand, received)
-  claim stock_after(terms, best, demand, received, week)
-    >= min(stock_after(terms, other, demand, received, week), 0)
 }
 
 // Returns how many packs have to be called off from the start, to have this many parts.

@@ -1,0 +1,55 @@
+// What the agreement permits, in the words of its rules. Only claims use this. It calls none of the
+// planner's code and doesn't trust a release's stored baseline, so that a slip can't hide in both.
+
+import ./book { Release }
+import ./supply { is_never_shorter, never_brings_more }
+import ./terms { Packs, Quantity, Terms }
+
+// The index of the release that stood when the week began, or else of the first.
+pub spec fn opening(releases: [Release], now: Int) -> Int {
+  releases.find_last_where(release => release.week < now) else 0
+}
+
+// Whether a schedule that's issued in week `now`, after these releases, may give a week these
+// packs.
+pub spec fn permits(terms: Terms, releases: [Release], now: Int, week: Int, packs: Int) -> Bool {
+  last = releases.last() else return week >= now or packs == 0
+  if week >= now + terms.frozen_weeks + terms.flexible_weeks { return true }
+
+  is_agreed = any release in releases { release.week == now and release.agreement?.week == week }
+  if week < now + terms.frozen_weeks or is_agreed { return last.packs.get(week) == packs }
+
+  releases[opening(releases, now)].packs.get(week) is some(was)
+    and (packs - was).abs() * 100 <= was * terms.percent
+}
+
+pub spec fn is_permitted(terms: Terms, releases: [Release], now: Int, schedule: [Packs]) -> Bool {
+  schedule.size == terms.weeks
+    and every week in 0..schedule.size { permits(terms, releases, now, week, schedule[week]) }
+}
+
+// The agreement permits the release's schedule. No other that it permits is less short in any week,
+// or has the supplier bring less by any week without being shorter somewhere.
+pub spec fn is_best(terms: Terms, releases: [Release], next: Release) -> Bool {
+  is_permitted(terms, releases, next.week, next.packs) and every other: List<Packs> {
+    if is_permitted(terms, releases, next.week, other) {
+      is_never_shorter(terms, next.packs, other, next.demand, next.received)
+        and (never_brings_more(terms, next.packs, other, next.received)
+          or not is_never_shorter(terms, other, next.packs, next.demand, next.received))
+    }
+  }
+}
+
+// The release has each week's listed demand. A past week that isn't listed keeps its last figure,
+// and any other needs nothing.
+pub spec fn has_demand(next: Release, releases: [Release], listed: [Quantity?]) -> Bool {
+  next.demand.size == listed.size and every week, parts in next.demand {
+    if listed[week] is some(given) {
+      parts == given
+    } else if week < next.week and releases.last() is some(last) {
+      last.demand.get(week) == parts
+    } else {
+      parts == 0
+    }
+  }
+}
