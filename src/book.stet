@@ -154,10 +154,29 @@ pub fn Book.issue(edit self, dates: Dates, fresh: [Quantity?], receipts: [Receip
 pub fn Book.agree(edit self, dates: Dates, day: time.Date, quantity: Quantity, reference: Name) {
   claim @terms == old @terms and @releases.starts_with(old @releases)
   claim if fails { identical(self, old self) }
+  claim identical(@ledger, old @ledger) and @releases.size <= (old @releases).size + 1
+
+  // Any whole packs can be agreed, for any week of the agreement that's more than a forecast.
+  spec agreed_week = (old @terms).week_of(day)
+  claim succeeds
+    == ((old @releases).last() is some(before)
+      and before.dates.effective.day_number() <= dates.effective.day_number()
+      and 0 <= agreed_week < @terms.weeks
+      and agreed_week
+        < @terms.week_of(dates.effective) + @terms.frozen_weeks + @terms.flexible_weeks
+      and quantity % @terms.pack_size == 0)
+
+  // The release that stands records the agreement, and changes nothing but that week's quantity.
   claim if succeeds {
     @releases.last() is some(last)
-      and last.agreement == Agreement { week: @terms.week_of(day), reference }
-      and last.packs[@terms.week_of(day)] * @terms.pack_size == quantity
+      and (old @releases).last() is some(before)
+      and last.dates.effective == dates.effective
+      and last.agreement == Agreement { week: agreed_week, reference }
+      and last.packs[agreed_week] * @terms.pack_size == quantity
+      and last.packs == before.packs.with_item_at(agreed_week, last.packs[agreed_week])
+      and last.demand == before.demand
+      and last.authorized_weeks == before.authorized_weeks
+      and last.received == before.received
   }
 
   now = @week_for(dates)
