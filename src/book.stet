@@ -127,6 +127,13 @@ pub fn Book.issue(edit self, dates: Dates, fresh: [Quantity?], receipts: [Receip
       and is_best(@terms, old @releases, last)
   }
 
+  // It authorizes material for the weeks before the horizon, and for no others.
+  spec horizon = (old @terms).week_of(dates.effective) + (old @terms).material_weeks
+  claim if succeeds {
+    @releases.last() is some(last)
+      and every week in 0..@terms.weeks { (week < last.authorized_weeks) == (week < horizon) }
+  }
+
   now = @week_for(dates)
   updated = @ledger.including(receipts, @earliest_delivery(dates), dates.effective)
   total = updated.total()

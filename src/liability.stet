@@ -18,6 +18,15 @@ spec fn authorized_by(terms: Terms, release: Release) -> Int {
   release.packs.first_items(release.authorized_weeks).sum() * terms.pack_size
 }
 
+spec fn called_off_before(terms: Terms, release: Release, week: Int) -> Int {
+  release.packs.first_items(max(week, 0)).sum() * terms.pack_size
+}
+
+// How many of the parts with these numbers haven't arrived.
+spec fn outstanding(release: Release, from: Int, to: Int) -> Int {
+  max(to - max(from, release.received), 0)
+}
+
 pub fn authorization(terms: Terms, release: Release) -> Int {
   require release.authorized_weeks <= release.packs.size <= max_weeks
   claim result == authorized_by(terms, release)
@@ -34,10 +43,27 @@ pub fn as_of(book: Book, at: Size) -> Liability {
 
   claim result.peak_release <= at
   claim result.peak == authorized_by(book.terms, book.releases[result.peak_release])
+  claim every earlier in 0..result.peak_release {
+    authorized_by(book.terms, book.releases[earlier]) < result.peak
+  }
+
+  claim result.authorized == authorized_by(book.terms, book.releases[at])
 
   // All that was ever authorized has either arrived or is counted in the cost of stopping.
   claim book.releases[at].received + result.firm + result.material_only >= result.peak
   claim 0 <= result.stranded <= result.material_only
+
+  // Parts are numbered in the order that they're delivered. Each that hasn't arrived is counted
+  // under the heading that describes it, and none both at its price and for its material.
+  spec standing = book.releases[at]
+  spec firm_end = called_off_before(book.terms, standing, standing.week + book.terms.frozen_weeks)
+  spec end = called_off_before(book.terms, standing, book.terms.weeks)
+  claim result.firm == outstanding(standing, 0, firm_end)
+  claim result.material_only == outstanding(standing, firm_end, result.peak)
+  claim result.stranded == outstanding(standing, end, result.peak)
+
+  // So stopping is never charged for more parts than were authorized or are firm.
+  claim result.firm + result.material_only == outstanding(standing, 0, max(result.peak, firm_end))
 
   terms = book.terms
   release = book.releases[at]
@@ -64,4 +90,8 @@ pub fn as_of(book: Book, at: Size) -> Liability {
 }
 
 // Returns the cost of some parts in cents, with a half rounded up.
-pub fn cents(parts: Int, each: Price) -> i128 { (i128(parts) * each.units + 50) / 100 }
+pub fn cents(parts: Int, each: Price) -> i128 {
+  claim if parts >= 0 { -50 < 100 * result - parts * each.units <= 50 }
+
+  (i128(parts) * each.units + 50) / 100
+}
