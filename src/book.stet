@@ -107,6 +107,7 @@ pub fn Book.issue(edit self, dates: Dates, fresh: [Quantity?], receipts: [Receip
   require fresh.size == @terms.weeks
   claim @terms == old @terms and @releases.starts_with(old @releases)
   claim if fails { identical(self, old self) }
+  claim @releases.size <= (old @releases).size + 1
   claim every release in @releases[(old @releases).size..] { release.agreement is none }
   claim if succeeds {
     every receipt in receipts {
@@ -118,11 +119,18 @@ pub fn Book.issue(edit self, dates: Dates, fresh: [Quantity?], receipts: [Receip
     @ledger.deliveries.get(note) == delivery
   }
 
-  // The release that stands is for this date and this demand, and has the best permitted schedule.
+  // It's only refused for its date or its receipts, and never for its demand.
+  claim succeeds
+    == ((old self).is_in_order(dates)
+      and (old @ledger).accepts(receipts, (old self).earliest_delivery(dates), dates.effective)
+      and (old @ledger).total_with(receipts) >= 0)
+
+  // The release that stands has this date, these receipts and this demand, and the best schedule.
   claim if succeeds {
     @releases.last() is some(last)
       and last.dates.effective == dates.effective
       and last.agreement is none
+      and last.received == (old @ledger).total_with(receipts)
       and has_demand(last, old @releases, fresh)
       and is_best(@terms, old @releases, last)
   }
@@ -166,8 +174,8 @@ pub fn Book.agree(edit self, dates: Dates, day: time.Date, quantity: Quantity, r
   // Any whole packs can be agreed, for any week of the agreement that's more than a forecast.
   spec agreed_week = (old @terms).week_of(day)
   claim succeeds
-    == ((old @releases).last() is some(before)
-      and before.dates.effective.day_number() <= dates.effective.day_number()
+    == (not (old @releases).is_empty()
+      and (old self).is_in_order(dates)
       and 0 <= agreed_week < @terms.weeks
       and agreed_week
         < @terms.week_of(dates.effective) + @terms.frozen_weeks + @terms.flexible_weeks
@@ -198,6 +206,11 @@ pub fn Book.agree(edit self, dates: Dates, day: time.Date, quantity: Quantity, r
   agreement = Agreement { week, reference }
   next = Release { ..last, dates, week: now, baseline: @baseline(now), agreement, packs }
   if not @would_repeat(next) { @releases.push(next) }
+}
+
+spec fn Book.is_in_order(self, dates: Dates) -> Bool {
+  last = @releases.last() else return true
+  last.dates.effective.day_number() <= dates.effective.day_number()
 }
 
 // Repeating a command, as after a crash, mustn't send the supplier a second release.

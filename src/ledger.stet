@@ -36,6 +36,28 @@ pub Problem is Shown {
 
 pub fn Ledger.total(self) -> Int { @deliveries.values().sum(delivery => delivery.quantity) }
 
+// Each receipt is from the given days, has a note of its own, and agrees with any record of it.
+pub spec fn Ledger.accepts(
+  self,
+  receipts: [Receipt],
+  earliest: time.Date,
+  latest: time.Date,
+) -> Bool {
+  every at, receipt in receipts {
+    earliest <= receipt.date <= latest
+      and (every before in 0..at { receipts[before].note != receipt.note })
+      and (not @deliveries.has(receipt.note)
+        or @deliveries.get(receipt.note)
+          == Delivery { date: receipt.date, quantity: receipt.quantity })
+  }
+}
+
+// The parts that were received in all, if only the receipts under new notes are added.
+pub spec fn Ledger.total_with(self, receipts: [Receipt]) -> Int {
+  @deliveries.values().sum(delivery => delivery.quantity)
+    + receipts.sum(receipt => if @deliveries.has(receipt.note) { 0 } else { receipt.quantity })
+}
+
 // Returns the ledger with these receipts in it, all of which have to be from the given days.
 pub fn Ledger.including(
   self,
@@ -43,6 +65,11 @@ pub fn Ledger.including(
   earliest: time.Date,
   latest: time.Date,
 ) -> Ledger {
+  claim succeeds == @accepts(receipts, earliest, latest)
+  claim if succeeds {
+    result.deliveries.values().sum(delivery => delivery.quantity) == @total_with(receipts)
+  }
+
   claim if succeeds {
     every note, delivery in @deliveries { result.deliveries.get(note) == delivery }
   }
@@ -61,7 +88,17 @@ pub fn Ledger.including(
   }
 
   var deliveries = @deliveries, listed = Set<Text>()
-  for receipt in receipts {
+  for at, receipt in receipts {
+    invariant @accepts(receipts[..at], earliest, latest)
+    invariant deliveries.values().sum(delivery => delivery.quantity) == @total_with(receipts[..at])
+    invariant every note: Text {
+      listed.has(note) == any done in 0..at { receipts[done].note == note }
+    }
+
+    invariant every note: Text {
+      listed.has(note) or deliveries.get(note) == @deliveries.get(note)
+    }
+
     // Two lines with one note might be a mistake or two pallets, and guessing would miscount.
     if listed.has(receipt.note) { fail Problem.repeated_note(receipt.note) }
     listed.add(receipt.note)
