@@ -35,9 +35,39 @@ pub fn read_demand(terms: Terms, text: Str) -> Demand {
   // An export that came out empty would otherwise cut the whole schedule.
   if rows.is_empty() { fail Problem.no_demand }
 
+  (by_week, outside) = add_up(terms, rows)
+  Demand { by_week, outside, other_parts }
+}
+
+spec fn is_in_week(terms: Terms, row: DemandRow, week: Int) -> Bool {
+  7 * week <= row.date.day_number() - terms.start.day_number() < 7 * week + 7
+}
+
+// The total is that of the week's rows, and is none only if it has no rows.
+spec fn is_total(terms: Terms, rows: [DemandRow], week: Int, total: Quantity?) -> Bool {
+  parts = rows.sum(row => if is_in_week(terms, row, week) { row.quantity } else { 0 })
+  (total else 0) == parts and (total is none) == rows.all(row => not is_in_week(terms, row, week))
+}
+
+// Returns each week's demand, and what's wanted outside the agreement.
+fn add_up(terms: Terms, rows: [DemandRow]) -> (List<Quantity?>, Int) {
+  claim if succeeds {
+    result.0.size == terms.weeks
+      and every week, total in result.0 { is_total(terms, rows, week, total) }
+  }
+
+  // No row is lost or counted twice.
+  claim if succeeds {
+    result.0.sum(total => total else 0) + result.1 == rows.sum(row => row.quantity)
+  }
+
   var by_week = List<Quantity?>(), outside = 0
   by_week.grow_to(terms.weeks, none)
-  for row in rows {
+  for at, row in rows {
+    invariant by_week.size == terms.weeks
+    invariant every week, total in by_week { is_total(terms, rows[..at], week, total) }
+    invariant by_week.sum(total => total else 0) + outside == rows[..at].sum(each => each.quantity)
+
     week = terms.week_of(row.date)
     if terms.has_week(week) {
       total = Quantity.of((by_week[week] else 0) + row.quantity)
@@ -48,7 +78,7 @@ pub fn read_demand(terms: Terms, text: Str) -> Demand {
     }
   }
 
-  Demand { by_week, outside, other_parts }
+  (by_week, outside)
 }
 
 pub fn read_receipts(terms: Terms, text: Str) -> Receipts {
