@@ -5,6 +5,7 @@ import unicode
 import ./book { Book, Release }
 import ./inputs { Demand, Receipts }
 import ./liability
+import ./statements
 import ./supply
 import ./terms { Terms }
 
@@ -23,15 +24,16 @@ pub fn describe_terms(terms: Terms) -> Text {
 // Describes the release at this index, as things stood on its date. People count releases from 1.
 pub fn describe_release(book: Book, at: Size) -> Text {
   require at < book.releases.size
+  claim result.bytes.contains(
+    statements.balance(book.terms, book.releases[at])
+      + statements.shortages(book.terms, book.releases[at])
+  )
 
   release = book.releases[at]
-  sections: List<Text> = [
-    heading(book, at),
-    schedule_table(book.terms, release, book.releases.get(at - 1)),
-    balance_lines(book.terms, release) + shortage_lines(book.terms, release),
-    liability_lines(book, at),
-  ]
-  sections.filter(section => not section.is_empty()).join("\n")
+  rows = schedule_table(book.terms, release, book.releases.get(at - 1))
+  top = heading(book, at) + "\n" + if rows.is_empty() { "" } else { rows + "\n" }
+  account = balance_lines(book.terms, release) + shortage_lines(book.terms, release)
+  top + account + "\n" + liability_lines(book, at)
 }
 
 pub fn describe_last(book: Book) -> Text {
@@ -143,8 +145,13 @@ fn schedule_table(terms: Terms, release: Release, previous: read Release?) -> Te
 }
 
 fn balance_lines(terms: Terms, release: Release) -> Text {
+  proved require release.packs.size == terms.weeks
+  proved require release.week == terms.week_of(release.dates.effective)
+  claim result == statements.balance(terms, release)
+
   weeks_due = terms.weeks_before(release.week)
   due = supply.called_off(terms, release.packs, weeks_due)
+  prove due == statements.parts_due(terms, release)
   outcome = match supply.balance(terms, release.packs, weeks_due, release.received) {
     :backlog(count) => "Backlog: {count.with_commas()}."
     :level => "No backlog or surplus."
@@ -155,12 +162,18 @@ fn balance_lines(terms: Terms, release: Release) -> Text {
 }
 
 fn shortage_lines(terms: Terms, release: Release) -> Text {
+  proved require release.packs.size == terms.weeks and release.demand.size == terms.weeks
+  claim result == statements.shortages(terms, release)
+
   if release.week >= terms.weeks { return "" }
 
   var lines = ""
   for week, stock in supply.projected_stock(
     terms, release.packs, release.demand, release.received,
   ) {
+    invariant lines
+      == range_list(0, week).flat_map(done => statements.shortage(terms, release, done))
+
     if week >= release.week and stock < 0 {
       lines.add(
         "  {(-stock).with_commas()} short by the end of the week of {terms.first_day(week)}\n"

@@ -1,0 +1,55 @@
+// What a report has to say about a release, to the letter. Only claims use this.
+
+import ./book { Release }
+import ./supply { stock_after }
+import ./terms { Terms }
+
+// The parts of every week whose seven days were over before the release's date.
+pub spec fn parts_due(terms: Terms, release: Release) -> Int {
+  days = release.dates.effective.day_number() - terms.start.day_number()
+  weeks = range_list(0, release.packs.size)
+  weeks.sum(week => if 7 * week + 6 < days { release.packs[week] } else { 0 }) * terms.pack_size
+}
+
+// What's due, what was received, and their exact difference.
+pub spec fn balance(terms: Terms, release: Release) -> [u8] {
+  due = parts_due(terms, release)
+  outcome = if due > release.received {
+    "Backlog: ".bytes + decimal_with_commas(due - release.received) + "."
+  } else if due < release.received {
+    "Surplus: ".bytes + decimal_with_commas(release.received - due) + "."
+  } else {
+    "No backlog or surplus.".bytes
+  }
+
+  totals = decimal_with_commas(due) + ". Received: " + decimal_with_commas(release.received)
+  "Due before this week: ".bytes + totals + ". " + outcome + "\n"
+}
+
+// The line for one week, which is empty unless that week is short and isn't past.
+pub spec fn shortage(terms: Terms, release: Release, week: Int) -> [u8] {
+  if not (0 <= week < terms.weeks and week < release.packs.size and week < release.demand.size) {
+    return ""
+  }
+
+  short = -stock_after(terms, release.packs, release.demand, release.received, week)
+  if week < release.week or short <= 0 { return "" }
+
+  "  ".bytes
+    + decimal_with_commas(short)
+    + " short by the end of the week of {terms.first_day(week)}\n"
+}
+
+// Every shortage from the release's week on, and no other.
+pub spec fn shortages(terms: Terms, release: Release) -> [u8] {
+  lines = range_list(0, terms.weeks).flat_map(week => shortage(terms, release, week))
+  if release.week >= terms.weeks {
+    ""
+  } else if lines.size == 0 {
+    "No shortages, if all that's still to deliver arrives.\n"
+  } else if release.agreement is none {
+    "Unavoidable shortages, even if all that's still to deliver arrives:\n".bytes + lines
+  } else {
+    "Shortages, which the next schedule may reduce:\n".bytes + lines
+  }
+}
