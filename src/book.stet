@@ -100,6 +100,15 @@ pub Refusal is Shown {
   }
 }
 
+// Nothing in the earlier book has been lost or rewritten.
+pub spec fn Book.extends(self, earlier: Book) -> Bool {
+  @terms == earlier.terms
+    and @releases.starts_with(earlier.releases)
+    and every note, delivery in earlier.ledger.deliveries {
+      @ledger.deliveries.get(note) == delivery
+    }
+}
+
 pub fn Book.new(terms: Terms) -> Book { Book { terms, releases: [], ledger: Ledger {} } }
 
 // Releases the next schedule. `fresh` has the demand for each week that the factory listed.

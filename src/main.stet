@@ -13,8 +13,19 @@ import ./inputs
 import ./report
 import ./storage
 
+// A command that has read a book only saves one with the same terms, and all that was recorded.
+claim before storage.encode(saved) {
+  storage.decode never called or (last storage.decode returned was and saved.extends(was))
+}
+
+// No other code can change a file, and io.save_new never replaces one.
+claim never uses files except [files.read, io.save_new, storage.update]
+
 // Returns what to print.
 fn run(command: Command) -> Text {
+  claim every issue returned output { succeeds and result == output }
+  claim every agree returned output { succeeds and result == output }
+
   match command {
     :new(file, options) => {
       storage.create(file.path(), Book.new(options.terms()))
@@ -29,6 +40,13 @@ fn run(command: Command) -> Text {
 
 fn issue(path: Path, options: Issue) -> Text {
   claim if options.dry_run { io.update never called }
+  claim before Book.issue(_, _, fresh, _) {
+    last inputs.read_demand returned given and fresh == given.by_week
+  }
+
+  claim if succeeds and not options.dry_run {
+    any storage.update returned saved { result.starts_with(report.describe_last(saved)) }
+  }
 
   // A book's terms never change, so the inputs can be read before it's locked.
   var current = storage.load(path)
@@ -60,6 +78,10 @@ fn issue(path: Path, options: Issue) -> Text {
 }
 
 fn agree(path: Path, options: Agree) -> Text {
+  claim if succeeds {
+    any storage.update returned saved { result == report.describe_last(saved) }
+  }
+
   dates = dates_for(options.date)
   refuse_future(dates)
   saved = storage.update(path, (edit latest) => {
@@ -97,6 +119,10 @@ fn refuse_future(dates: Dates) {
 }
 
 fn main() -> u8 {
+  claim if result == 0 {
+    every run returned output { io.printed() == output }
+  }
+
   command = cli.read<Command>("calloff", reject_repeats: true) catch e { return cli.report(e) }
   output = run(command) catch e { return io.report(1, "calloff: {e}") }
   io.write_stdout(output) catch e {
