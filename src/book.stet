@@ -248,7 +248,6 @@ fn Book.earliest_delivery(self, dates: Dates) -> time.Date {
 fn Book.baseline(self, now: Week) -> Size {
   claim if (@releases.last()?.week else now) <= now { result == opening(@releases, now) }
 
-  prove every at in 0..@releases.size { @releases[at].week <= @releases[@releases.size - 1].week }
   prove every at in 0..@releases.size {
     every earlier in 0..=at { @releases[earlier].week <= @releases[at].week }
   }

@@ -64,7 +64,6 @@ fn add_up(terms: Terms, rows: [DemandRow]) -> (List<Quantity?>, Int) {
   var by_week = List<Quantity?>(), outside = 0
   by_week.grow_to(terms.weeks, none)
   for at, row in rows {
-    invariant by_week.size == terms.weeks
     invariant every week, total in by_week { is_total(terms, rows[..at], week, total) }
     invariant by_week.sum(total => total else 0) + outside == rows[..at].sum(each => each.quantity)
 
