@@ -38,6 +38,10 @@ pub fn describe_release(book: Book, at: Size) -> Text {
 
 pub fn describe_last(book: Book) -> Text {
   require not book.releases.is_empty()
+  spec last = book.releases[book.releases.size - 1]
+  claim result.bytes.contains(
+    statements.balance(book.terms, last) + statements.shortages(book.terms, last)
+  )
 
   describe_release(book, book.releases.size - 1)
 }
