@@ -11,6 +11,8 @@
   still use that week's allowance. The book also keeps the day on which it was really entered.
 - **What does backing away cost?** Taken as: the price of the frozen and overdue parts that haven't
   arrived, plus the material for any further parts up to the highest authorization.
+- **Are `DN-1` and `dn-1` the same delivery note?** Taken as: no. Notes are compared exactly, apart
+  from plain spaces around them, so a note that's sent again in another spelling counts again.
 
 ## Rules that must always hold
 
@@ -23,6 +25,8 @@
 5. A new schedule leaves me short only where no permitted schedule could do better, and I'm told.
 6. The most material that I ever authorized is never forgotten, however far demand falls.
 7. A release is never lost or rewritten, even by a crash or by two runs at once.
+8. A new schedule never has the supplier bring more, or sooner, than it takes to avoid a shortage or
+   to keep earlier commitments.
 
 ## Other rules
 
