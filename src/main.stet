@@ -23,6 +23,8 @@ claim never uses files except [files.read, io.save_new, storage.update]
 
 // Returns what to print.
 fn run(command: Command) -> Text {
+  claim if command is :issue(_, _) and succeeds { issue returned _ }
+  claim if command is :agree(_, _) and succeeds { agree returned _ }
   claim every issue returned output { succeeds and result == output }
   claim every agree returned output { succeeds and result == output }
 
@@ -119,6 +121,10 @@ fn refuse_future(dates: Dates) {
 }
 
 fn main() -> u8 {
+  claim if result == 0 {
+    after cli.read(_, _, _, _, _) returned _ { run returned _ }
+  }
+
   claim if result == 0 {
     every run returned output { io.printed() == output }
   }
