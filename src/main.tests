@@ -128,6 +128,16 @@ test "an issue that's refused says why, and changes nothing" with scenarios {
   })
 }
 
+test "an old date can't change a week that has since been frozen" with scenarios {
+  in_second_week(() => {
+    move_clock(7 * 24h)
+    sent = output_of("show book --csv")
+    late = run_command("issue book --demand high --date {each("2026-01-05", "2026-01-18")}")
+    expect output_of("show book --csv") == sent
+    expect late == refused("the week of that date is over, so date this release from 2026-01-19 on")
+  })
+}
+
 test "agree changes a frozen week on the record, and the next schedule keeps it" with scenarios {
   in_second_week(() => {
     agreed = output_of("agree book --week 2026-01-21 --quantity 200 --reference 'Jo, mail 17'")
