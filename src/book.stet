@@ -144,6 +144,14 @@ pub fn Book.issue(edit self, dates: Dates, fresh: [Quantity?], receipts: [Receip
       and is_best(@terms, old @releases, last)
   }
 
+  // Once a schedule has stood into a later week, no date gets around what's permitted today.
+  spec today = (old @terms).week_of(dates.entered)
+  spec has_stood =
+    (old @releases).first() is some(first) and (old @terms).week_of(first.dates.entered) < today
+  claim if succeeds and has_stood and dates.effective.day_number() <= dates.entered.day_number() {
+    @releases.last() is some(last) and is_permitted(@terms, old @releases, today, last.packs)
+  }
+
   // It authorizes material for the weeks before the horizon, and for no others.
   spec horizon = (old @terms).week_of(dates.effective) + (old @terms).material_weeks
   claim if succeeds {

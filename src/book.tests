@@ -160,3 +160,47 @@ test "a short week isn't raised if even its most has already arrived" {
   book.issue(in_week(0, 1), [100, 100, 150, 0, 0, 0, 0, 0], [early])
   expect last_packs(book) == [10, 10, 8, 8, 8, 0, 0, 0]
 }
+
+type Days = Int where 0 <= it <= 20
+type Slot = Int where 0 <= it < 8
+type Parts = Int where 0 <= it <= 300
+
+type Entry =
+  | wait(days: Days)
+  | issue(days_back: Days, demand: Parts)
+  | agree(days_back: Days, week: Slot, packs: Days)
+
+// Looks only at the real calendar and at the schedule that stands, as the supplier would.
+test "whatever dates the releases carry, frozen weeks stay and a week's changes don't compound" (
+  entries: List<Entry>,
+) {
+  var book = sample_book(), today = 7, opening = copy last_packs(sample_book())
+  for entry in entries {
+    before = copy last_packs(book)
+    match entry {
+      :wait(days) => {
+        if (today + days) / 7 > today / 7 { opening = before }
+        today += days
+      }
+      :agree(days_back, week, packs) => {
+        book.agree(dated(today - days_back, today), day_in(week), 10 * packs, "mail") catch _ {
+          continue
+        }
+
+        opening[week] = packs
+      }
+      :issue(days_back, demand) => {
+        book.issue(dated(today - days_back, today), steady(demand)) catch _ { expect days_back > 0 }
+        for week, packs in last_packs(book) {
+          if week < today / 7 + 2 { expect packs == before[week] }
+          if week < today / 7 + 5 { expect 5 * (packs - opening[week]).abs() <= opening[week] }
+        }
+      }
+    }
+  }
+}
+
+// Both days are counted from the start of the agreement.
+fn dated(day: Int, entered: Int) -> Dates {
+  Dates { effective: in_week(0, day).effective, entered: in_week(0, entered).effective }
+}
