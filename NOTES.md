@@ -6,9 +6,10 @@
   during their own week show as a surplus until the week is over, and are never a backlog before.
 - **May a middle week of zero packs grow?** Taken as: no, since any percentage of zero is zero. In
   the same way, 20% can't move a week of four packs. It takes a recorded agreement.
-- **May a release be dated in the past?** Taken as: yes, back to the date of the last release, so
-  that earlier weeks can be entered. The rules go by that date, so someone who skipped a week could
-  still use that week's allowance. The book also keeps the day on which it was really entered.
+- **May a schedule be dated in a week that's over?** Taken as: only during the week in which the
+  book's first release is entered, so that earlier weeks can be typed in. For that one week, rules 1
+  and 2 go by the dates given. The alternative is never, and then a book can't start with a history.
+  An agreement may be dated back to the last release at any time.
 - **What does backing away cost?** Taken as: the price of the frozen and overdue parts that haven't
   arrived, plus the material for any further parts up to the highest authorization.
 - **Are `DN-1` and `dn-1` the same delivery note?** Taken as: no. Notes are compared exactly, apart

@@ -82,6 +82,7 @@ fn keeps_percentage(terms: Terms, baseline: Release, before: Release, after: Rel
 
 pub type Refusal =
   | before_last_release(last: time.Date)
+  | week_is_over
   | nothing_issued
   | outside_agreement(day: time.Date)
   | only_a_forecast(day: time.Date)
@@ -91,6 +92,7 @@ pub Refusal is Shown {
   fn text(self) -> LogLine {
     match self {
       :before_last_release(last) => "a release can't be dated before the last one, of {last}"
+      :week_is_over => "that date's week is over, so give one in this week, or leave out --date"
       :nothing_issued => "no schedule has been issued yet"
       :outside_agreement(day) => "the week of {day} is outside the agreement"
       :only_a_forecast(day) =>
@@ -128,9 +130,14 @@ pub fn Book.issue(edit self, dates: Dates, fresh: [Quantity?], receipts: [Receip
     @ledger.deliveries.get(note) == delivery
   }
 
+  spec today = (old @terms).week_of(dates.entered)
+  spec has_stood =
+    (old @releases).first() is some(first) and (old @terms).week_of(first.dates.entered) < today
+
   // It's only refused for its date or its receipts, and never for its demand.
   claim succeeds
     == ((old self).is_in_order(dates)
+      and not (has_stood and (old @terms).week_of(dates.effective) < today)
       and (old @ledger).accepts(receipts, (old self).earliest_delivery(dates), dates.effective)
       and (old @ledger).total_with(receipts) >= 0)
 
@@ -145,9 +152,6 @@ pub fn Book.issue(edit self, dates: Dates, fresh: [Quantity?], receipts: [Receip
   }
 
   // Once a schedule has stood into a later week, no date gets around what's permitted today.
-  spec today = (old @terms).week_of(dates.entered)
-  spec has_stood =
-    (old @releases).first() is some(first) and (old @terms).week_of(first.dates.entered) < today
   claim if succeeds and has_stood and dates.effective.day_number() <= dates.entered.day_number() {
     @releases.last() is some(last) and is_permitted(@terms, old @releases, today, last.packs)
   }
@@ -160,6 +164,7 @@ pub fn Book.issue(edit self, dates: Dates, fresh: [Quantity?], receipts: [Receip
   }
 
   now = @week_for(dates)
+  @refuse_past_week(dates)
   updated = @ledger.including(receipts, @earliest_delivery(dates), dates.effective)
   total = updated.total()
   if total < 0 { fail ledger.Problem.negative_total }
@@ -244,6 +249,16 @@ fn Book.week_for(self, dates: Dates) -> Week {
   }
 
   @terms.week_of(dates.effective)
+}
+
+// Planning as of an earlier week would thaw what's frozen today, and spend that week's allowance on
+// top of today's. So earlier weeks can only be entered in the week of the book's first entry.
+fn Book.refuse_past_week(self, dates: Dates) {
+  first = @releases.first() else return
+  today = @terms.week_of(dates.entered)
+  if @terms.week_of(dates.effective) < today and @terms.week_of(first.dates.entered) < today {
+    fail Refusal.week_is_over
+  }
 }
 
 // A receipt from before both the agreement and its first release belongs to some other order.

@@ -62,6 +62,16 @@ test "a release can't be dated before the last one" {
   expect book.releases.size == 2
 }
 
+test "earlier weeks can be entered, until the week of the first entry is over" {
+  var book = Book.new(sample_terms())
+  book.issue(dated(0, entered: 21), steady(100))
+  book.issue(dated(7, entered: 27), steady(100))
+  expect book.issue(dated(each(7, 14, 27), entered: 28), steady(100)) fails :week_is_over
+  book.agree(dated(27, entered: 28), day_in(3), 0, "Sunday's call")
+  book.issue(dated(28, entered: 34), steady(100))
+  expect book.releases.size == 4
+}
+
 test "after the agreement has ended, nothing changes" {
   var book = sample_book()
   book.issue(in_week(5000), steady(900))

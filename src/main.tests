@@ -134,7 +134,8 @@ test "an old date can't change a week that has since been frozen" with scenarios
     sent = output_of("show book --csv")
     late = run_command("issue book --demand high --date {each("2026-01-05", "2026-01-18")}")
     expect output_of("show book --csv") == sent
-    expect late == refused("the week of that date is over, so date this release from 2026-01-19 on")
+    expect late
+      == refused("that date's week is over, so give one in this week, or leave out --date")
   })
 }
 
