@@ -314,6 +314,18 @@ test "input that would be miscounted is refused, with the reason" with scenarios
   })
 }
 
+test "a delivery isn't counted again when its note comes back in another spelling" with scenarios {
+  (first, again) = each(("DN-1", "DN-1\u{a0}"), ("DN-1", "dn-1"), ("0071", "71"))
+  in_second_week(() => {
+    write_file("first", "note,date,quantity\n{first},2026-01-09,60\n")
+    write_file("again", "note,date,quantity\n{again},2026-01-09,60\n")
+    _ = output_of("issue book --demand steady --receipts first")
+    resent = run_command("issue book --demand steady --receipts again")
+    expect output_of("show book").contains("Received: 60. Backlog: 40.")
+    expect resent.exit_code == 1 and resent.stderr.contains("looks like {first}. ")
+  })
+}
+
 // Writes the files that the request needs, and returns its command line.
 fn command_for(request: Request) -> Text {
   match request {
