@@ -46,3 +46,24 @@ pub fn sample_book() -> Book {
 }
 
 pub fn last_packs(book: Book) -> List<Packs> { book.releases[book.releases.size - 1].packs }
+
+// What a spreadsheet, a web page or a typist does to a number without meaning another one.
+pub type Slip = upper_case | lower_case | zero_added | zeros_dropped | padded(Gap) | marked(Mark)
+pub type Gap = space | tab | no_break | wide
+pub type Mark = zero_width | soft_hyphen | byte_order | left_to_right
+
+pub fn respelled(name: Name, slips: [Slip]) -> Name {
+  var core: Text = name, around = ""
+  for slip in slips {
+    match slip {
+      :upper_case => core = core.upper_ascii()
+      :lower_case => core = core.lower_ascii()
+      :zero_added => core = "0{core}"
+      :zeros_dropped => while core.starts_with("0") { core = copy core[1..] }
+      :padded(gap) => around.add([" ", "\t", "\u{a0}", "\u{3000}"][Int(gap)])
+      :marked(mark) => core.add(["\u{200b}", "\u{ad}", "\u{feff}", "\u{200e}"][Int(mark)])
+    }
+  }
+
+  "{around}{core}{around}"
+}

@@ -1,4 +1,4 @@
-import ./helpers { date, receipt }
+import ./helpers { Slip, date, receipt, respelled }
 
 fn in_january(ledger: Ledger, receipts: [Receipt]) -> Ledger {
   ledger.including(receipts, date("2026-01-05"), date("2026-01-31"))
@@ -20,4 +20,21 @@ test "a receipt that's ambiguous or out of its time is refused" {
   expect in_january(ledger, [receipt("A", "2026-01-06", 100)]) fails :changed_note("A", _)
   expect in_january(ledger, [receipt("B", "2026-01-04", 1)]) fails :too_early("B", _)
   expect in_january(ledger, [receipt("B", "2026-02-01", 1)]) fails :too_late("B", _)
+}
+
+test "however its note is spelled, a delivery never counts twice" (
+  first: List<Slip>,
+  again: List<Slip>,
+) {
+  note = each("DN-10", "0071")
+  [one, other] = [first, again].map(slips => receipt(respelled(note, slips), "2026-01-05", 100))
+    else panic("there are two")
+  ledger = in_january(Ledger {}, [one])
+  expect (in_january(ledger, [other]).total() catch _ { 100 }) == 100
+  expect in_january(Ledger {}, [one, other]) fails _
+}
+
+test "notes that really differ all count" {
+  notes = ["DN-1", "DN-10", "DN-01", "DN1", "1-12", "11-2", "71", "710", "0", "É1", "E1"]
+  expect in_january(Ledger {}, notes.map(note => receipt(note, "2026-01-05", 1))).total() == 11
 }
