@@ -12,8 +12,9 @@
   An agreement may be dated back to the last release at any time.
 - **What does backing away cost?** Taken as: the price of the frozen and overdue parts that haven't
   arrived, plus the material for any further parts up to the highest authorization.
-- **Are `DN-1` and `dn-1` the same delivery note?** Taken as: no. Notes are compared exactly, apart
-  from plain spaces around them, so a note that's sent again in another spelling counts again.
+- **Are `DN-1` and `dn-1` the same delivery note?** Taken as: nobody can tell, so a new note is
+  refused if it looks like another, which is to differ only in case, leading zeros, invisible
+  characters or spaces around it. `DN1` and `DN-01` are other notes, and count.
 
 ## Rules that must always hold
 
@@ -49,8 +50,9 @@
 - Only a dry run may be dated after today. After the agreement ends, `issue` still records receipts.
 - Demand outside the agreement's weeks is left out, and the report says how much. A demand file with
   no row for the part is refused.
-- Receipts are refused if a note is listed twice, differs from its record, is dated after the release
-  or before both the start and the first release, or if the total would be negative.
+- Receipts are refused if a note is listed twice, differs from its record, is new and looks like
+  another, is dated after the release or before both the start and the first release, or if the total
+  would be negative.
 - A book's terms can't be changed. An agreement has at most 53 weeks. A week's demand, a receipt and
   a price are at most a billion, and a pack at most a million.
 - Prices have up to four decimal places and no currency. Each cost is rounded to two, a half upward.

@@ -3,6 +3,7 @@
 
 import csv
 import time
+import ./spelling
 import ./terms { Name, max_quantity }
 
 // A return or a correction is negative.
@@ -17,6 +18,7 @@ pub data Ledger { deliveries: Map<Text, Delivery> = Map() }
 pub type Problem =
   | repeated_note(note: Text)
   | changed_note(note: Text, recorded: Delivery)
+  | similar_note(note: Text, other: Text)
   | too_early(note: Text, earliest: time.Date)
   | too_late(note: Text, latest: time.Date)
   | negative_total
@@ -26,6 +28,7 @@ pub Problem is Shown {
     match self {
       :repeated_note(note) => "delivery note {note} is listed twice"
       :changed_note(note, recorded) => "delivery note {note} was recorded as {recorded.quantity} on {recorded.date}. List the difference under a new note"
+      :similar_note(note, other) => "delivery note {note} looks like {other}. Spell it the same way if it's the same delivery, or else give it a new note"
       :too_early(note, earliest) =>
         "delivery note {note} is from before the call-offs began, on {earliest}"
       :too_late(note, latest) => "delivery note {note} is dated after this release, of {latest}"
@@ -36,7 +39,14 @@ pub Problem is Shown {
 
 pub fn Ledger.total(self) -> Int { @deliveries.values().sum(delivery => delivery.quantity) }
 
-// Each receipt is from the given days, has a note of its own, and agrees with any record of it.
+// Whether some recorded note, or that of one of these receipts, has this key.
+spec fn Ledger.has_key(self, receipts: [Receipt], key: Text) -> Bool {
+  (any note, _ in @deliveries { spelling.key(note) == key })
+    or any receipt in receipts { spelling.key(receipt.note) == key }
+}
+
+// Each receipt is from the given days, and has a note of its own. It agrees with any record of that
+// note, and a new note looks like no other.
 pub spec fn Ledger.accepts(
   self,
   receipts: [Receipt],
@@ -46,9 +56,11 @@ pub spec fn Ledger.accepts(
   every at, receipt in receipts {
     earliest <= receipt.date <= latest
       and (every before in 0..at { receipts[before].note != receipt.note })
-      and (not @deliveries.has(receipt.note)
-        or @deliveries.get(receipt.note)
-          == Delivery { date: receipt.date, quantity: receipt.quantity })
+      and if @deliveries.get(receipt.note) is some(recorded) {
+        recorded == Delivery { date: receipt.date, quantity: receipt.quantity }
+      } else {
+        not @has_key(receipts[..at], spelling.key(receipt.note))
+      }
   }
 }
 
@@ -87,7 +99,7 @@ pub fn Ledger.including(
     }
   }
 
-  var deliveries = @deliveries, listed = Set<Text>()
+  var deliveries = @deliveries, listed = Set<Text>(), notes_by_key = @notes_by_key()
   for at, receipt in receipts {
     invariant @accepts(receipts[..at], earliest, latest)
     invariant deliveries.values().sum(delivery => delivery.quantity) == @total_with(receipts[..at])
@@ -98,6 +110,8 @@ pub fn Ledger.including(
     invariant every note: Text {
       listed.has(note) or deliveries.get(note) == @deliveries.get(note)
     }
+
+    invariant every key: Text { notes_by_key.has(key) == @has_key(receipts[..at], key) }
 
     // Two lines with one note might be a mistake or two pallets, and guessing would miscount.
     if listed.has(receipt.note) { fail Problem.repeated_note(receipt.note) }
@@ -110,8 +124,23 @@ pub fn Ledger.including(
       fail Problem.changed_note(receipt.note, recorded)
     }
 
+    // Likewise, dn-1 might be DN-1 again or a note of its own.
+    key = spelling.key(receipt.note)
+    if not @deliveries.has(receipt.note) and notes_by_key.get(key) is some(other) {
+      fail Problem.similar_note(receipt.note, other)
+    }
+
+    notes_by_key[key] = receipt.note
     deliveries[receipt.note] = delivery
   }
 
   Ledger { deliveries }
+}
+
+fn Ledger.notes_by_key(self) -> Map<Text, Text> {
+  claim every key: Text { result.has(key) == @has_key([], key) }
+
+  var notes = Map<Text, Text>()
+  for note, _ in @deliveries { notes[spelling.key(note)] = note }
+  notes
 }

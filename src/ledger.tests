@@ -38,3 +38,13 @@ test "notes that really differ all count" {
   notes = ["DN-1", "DN-10", "DN-01", "DN1", "1-12", "11-2", "71", "710", "0", "É1", "E1"]
   expect in_january(Ledger {}, notes.map(note => receipt(note, "2026-01-05", 1))).total() == 11
 }
+
+test "notes that look alike, but are both on record, can still be sent again" {
+  receipts = [receipt("DN-1", "2026-01-05", 1), receipt("dn-1", "2026-01-06", 2)]
+  var saved = Ledger {}
+  for each in receipts {
+    saved.deliveries[each.note] = Delivery { date: each.date, quantity: each.quantity }
+  }
+
+  expect in_january(saved, receipts) == saved
+}
