@@ -326,6 +326,20 @@ test "a delivery isn't counted again when its note comes back in another spellin
   })
 }
 
+test "a row isn't taken for another part's because its part is blank or respelled" with scenarios {
+  (cell, problem) = each(
+    ("", "line 3 has no part"),
+    ("br-7", "the part on line 3 looks like BR-7, but isn't spelled the same"),
+    ("BR-7\u{a0}", "the part on line 3 looks like BR-7, but isn't spelled the same"),
+  )
+  in_second_week(() => {
+    write_file("rows", "part,note,date,quantity\nBR-7,A,2026-01-09,60\n{cell},B,2026-01-12,500\n")
+    expect run_command("issue book --demand rows") == refused("can't use the demand: {problem}")
+    expect run_command("issue book --demand steady --receipts rows")
+      == refused("can't use the receipts: {problem}")
+  })
+}
+
 // Writes the files that the request needs, and returns its command line.
 fn command_for(request: Request) -> Text {
   match request {
