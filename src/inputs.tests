@@ -1,4 +1,4 @@
-import ./helpers { receipt, sample_terms }
+import ./helpers { Slip, receipt, respelled, sample_terms }
 
 test "demand is added up by week, in any order" {
   text = "date,quantity\n2026-01-19,0\n2026-01-11,5\n2026-01-05,7\n2026-01-04,1\n2026-03-02,20\n"
@@ -32,4 +32,21 @@ test "receipts have a note, and may be negative or absent" {
   expect read_receipts(terms, "note,date,quantity\n007,2026-01-06,-4\n").rows
     == [receipt("007", "2026-01-06", -4)]
   expect read_receipts(terms, "note,date,quantity\n ,2026-01-06,4\n") fails csv.RecordError { .. }
+}
+
+test "a row that may be this part's is counted or refused, and another part's is left out" (
+  slips: List<Slip>,
+) {
+  terms = Terms { ..sample_terms(), part: each("BR-7", "0071") }
+  cell = each(respelled(terms.part, slips)[..], "", "\u{a0}")
+  other = respelled(each("BR-70", "710"), slips)
+  rows = "part,date,quantity\n{terms.part},2026-01-05,1\n{other},2026-01-05,20\n"
+  expect read_demand(terms, rows).by_week[0] == 1
+  expect (read_demand(terms, "{rows}{cell},2026-01-05,300\n").by_week[0] catch _ { 301 }) == 301
+}
+
+test "the part column is found, however its heading is spelled" (slips: List<Slip>) {
+  heading = respelled("Part", slips.filter(slip => slip is not :zero_added))
+  text = "date,quantity,{heading}\n2026-01-05,1,BR-7\n2026-01-05,20,OIL\n"
+  expect read_demand(sample_terms(), text).by_week[0] == 1
 }
