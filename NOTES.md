@@ -14,7 +14,8 @@
   arrived, plus the material for any further parts up to the highest authorization.
 - **Are `DN-1` and `dn-1` the same delivery note?** Taken as: nobody can tell, so a new note is
   refused if it looks like another, which is to differ only in case, leading zeros, invisible
-  characters or spaces around it. `DN1` and `DN-01` are other notes, and count.
+  characters or spaces around it. `DN1` and `DN-01` are other notes, and count. A row whose part
+  looks like the book's, in the same sense, is refused too.
 
 ## Rules that must always hold
 

@@ -4,6 +4,7 @@
 import csv
 import time
 import ./ledger { Receipt }
+import ./spelling
 import ./terms { Quantity, Terms, max_quantity }
 
 data DemandRow { date: time.Date, quantity: Quantity }
@@ -17,12 +18,20 @@ pub data Demand {
 
 pub data Receipts { rows: List<Receipt> = [], other_parts: Int = 0 }
 
-pub type Problem = missing_column(name: Text) | no_demand | week_too_large(first_day: time.Date)
+pub type Problem =
+  | missing_column(name: Text)
+  | no_part(line: Int)
+  | similar_part(line: Int, part: Text)
+  | no_demand
+  | week_too_large(first_day: time.Date)
 
 pub Problem is Shown {
   fn text(self) -> LogLine {
     match self {
       :missing_column(name) => "the first row has no column called {name}"
+      :no_part(line) => "line {line} has no part"
+      :similar_part(line, part) =>
+        "the part on line {line} looks like {part}, but isn't spelled the same"
       :no_demand => "there's no row for this part. If nothing is needed, give a row with 0"
       :week_too_large(day) => "the week of {day} adds up to more than {max_quantity} parts"
     }
@@ -88,14 +97,22 @@ pub fn read_receipts(terms: Terms, text: Str) -> Receipts {
 // Also returns how many rows were skipped, because they're about other parts.
 fn rows_for_part<Row: csv.Csv + Owned>(part: Str, text: Str) -> (List<Row>, Int) {
   var reader = csv.named_reader(text, ',')
-  reader.rename_columns(name => name.trim().lower_ascii())
+  reader.rename_columns(name => spelling.plain(name))
   for name in csv.column_names<Row>() {
     if not reader.names.has(name) { fail Problem.missing_column(name) }
   }
 
+  key = spelling.key(part)
   var rows = List<Row>(), skipped = 0
   while reader.next() {
     if reader.get("part") is some(named) and named.trim() != part.trim() {
+      // One more row among those left out would go unnoticed, so it has to be plainly another's.
+      if spelling.plain(named).is_empty() {
+        if not reader.row.all(cell => cell.is_blank()) { fail Problem.no_part(reader.line) }
+      } else if spelling.key(named) == key {
+        fail Problem.similar_part(reader.line, part)
+      }
+
       skipped += 1
     } else {
       rows.push(reader.decode<Row>(csv.RecordOptions { trim_cells: true }))

@@ -12,6 +12,10 @@ test "a spreadsheet's export is read, without its other parts and columns" {
   expect demand.by_week[0] == 5 and demand.other_parts == 1
 }
 
+test "a spreadsheet's empty row needs no part" {
+  expect read_demand(sample_terms(), "part,date,quantity\nBR-7,2026-01-05,5\n,,\n").by_week[0] == 5
+}
+
 test "demand that's empty or damaged is refused" {
   terms = sample_terms()
   expect read_demand(terms, "") fails :missing_column("date")
@@ -38,7 +42,7 @@ test "a row that may be this part's is counted or refused, and another part's is
   slips: List<Slip>,
 ) {
   terms = Terms { ..sample_terms(), part: each("BR-7", "0071") }
-  cell = each(respelled(terms.part, slips)[..], "", "\u{a0}")
+  cell = each(respelled(terms.part, slips)[..], "", "\u{a0}", "\u{200e}")
   other = respelled(each("BR-70", "710"), slips)
   rows = "part,date,quantity\n{terms.part},2026-01-05,1\n{other},2026-01-05,20\n"
   expect read_demand(terms, rows).by_week[0] == 1
