@@ -46,6 +46,12 @@ fn issue(path: Path, options: Issue) -> Text {
     last inputs.read_demand returned given and fresh == given.by_week
   }
 
+  // The book gets the receipts that were read, and only a dry run is dated after today.
+  claim before Book.issue(_, _, _, rows) {
+    options.receipts is none or (last inputs.read_receipts returned given and rows == given.rows)
+  }
+
+  claim before Book.issue(_, dates, _, _) { options.dry_run or dates.effective <= dates.entered }
   claim if succeeds and not options.dry_run {
     any storage.update returned saved { result.starts_with(report.describe_last(saved)) }
   }
@@ -80,6 +86,13 @@ fn issue(path: Path, options: Issue) -> Text {
 }
 
 fn agree(path: Path, options: Agree) -> Text {
+  claim before Book.agree(_, dates, day, quantity, reference) {
+    dates.effective <= dates.entered
+      and day == options.week
+      and quantity == options.quantity
+      and reference == options.reference
+  }
+
   claim if succeeds {
     any storage.update returned saved { result == report.describe_last(saved) }
   }
