@@ -2,6 +2,16 @@
 
 ## Open questions about the spec
 
+- **Does the current week need nothing if the demand file leaves it out?** Taken as: yes, since its
+  demand may have been canceled. But if Friday's file begins with next week, the parts used this week
+  then count as stock, for good, and the schedule falls short with no warning. The alternatives are to
+  keep the week's last figure, or to refuse the file.
+- **Is a demand file with no row inside the agreement a mistake?** Taken as: no. So last year's file
+  cuts the schedule as far as it may, and only the report's last lines say so. It could be refused.
+- **Does an agreement authorize material for its week?** Taken as: only if the last schedule did. If
+  none has been issued this week, an agreed week can be frozen while the supplier's copy says that its
+  material isn't authorized, and the most ever authorized leaves it out. The alternative is to
+  authorize up to the agreed week, and so any weeks before it that nobody has replanned.
 - **When is a week's quantity due?** Taken as: at the end of that week. So parts that arrive
   during their own week show as a surplus until the week is over, and are never a backlog before.
 - **May a middle week of zero packs grow?** Taken as: no, since any percentage of zero is zero. In
