@@ -12,20 +12,6 @@
   none has been issued this week, an agreed week can be frozen while the supplier's copy says that its
   material isn't authorized, and the most ever authorized leaves it out. The alternative is to
   authorize up to the agreed week, and so any weeks before it that nobody has replanned.
-- **When is a week's quantity due?** Taken as: at the end of that week. So parts that arrive
-  during their own week show as a surplus until the week is over, and are never a backlog before.
-- **May a middle week of zero packs grow?** Taken as: no, since any percentage of zero is zero. In
-  the same way, 20% can't move a week of four packs. It takes a recorded agreement.
-- **May a schedule be dated in a week that's over?** Taken as: only during the week in which the
-  book's first release is entered, so that earlier weeks can be typed in. For that one week, rules 1
-  and 2 go by the dates given. The alternative is never, and then a book can't start with a history.
-  An agreement may be dated back to the last release at any time.
-- **What does backing away cost?** Taken as: the price of the frozen and overdue parts that haven't
-  arrived, plus the material for any further parts up to the highest authorization.
-- **Are `DN-1` and `dn-1` the same delivery note?** Taken as: nobody can tell, so a new note is
-  refused if it looks like another, which is to differ only in case, leading zeros, invisible
-  characters or spaces around it. `DN1` and `DN-01` are other notes, and count. A row whose part
-  looks like the book's, in the same sense, is refused too.
 
 ## Rules that must always hold
 
@@ -44,10 +30,13 @@
 ## Other rules
 
 - Every week begins on the weekday of the agreement's start, and "today" is the local date.
+- A week's quantity is due at the end of that week. So parts that arrive during their own week show as
+  a surplus until the week is over, and are never a backlog before.
 - The first release may ask for anything from its own week on, and for nothing in earlier weeks.
 - A week that becomes frozen keeps its last quantity. One that becomes flexible is measured against
   its last forecast. Skipped weeks don't save up their percentages.
-- The percentage is rounded toward the earlier quantity, to whole packs.
+- The percentage is rounded toward the earlier quantity, to whole packs. So a middle week of zero
+  can't grow, and 20% can't move a week of four packs, without a recorded agreement.
 - Parts are called off as late as possible, but earlier where a later week can't rise far enough.
 - Parts that came early are still called off in the weeks that use them, unless that would make the
   supplier bring more, or sooner, than is needed. Then they stay a surplus for longer.
@@ -57,13 +46,21 @@
 - An agreed flexible week holds for the rest of the week in which it was agreed. A forecast week
   can't be agreed. An agreement replans no other week, and authorizes material for no further weeks.
 - Every saved release counts toward the highest authorization, even if a rerun takes it back.
+- Backing away costs the price of the frozen and overdue parts that haven't arrived, plus the material
+  for any further parts up to the highest authorization.
 - A command that would repeat the last release, on the same date, makes no new one.
+- A schedule may be dated in a week that's over only during the week in which the book's first release
+  is entered. For that one week, rules 1 and 2 go by the dates given. An agreement may be dated back
+  to the last release at any time.
 - Only a dry run may be dated after today. After the agreement ends, `issue` still records receipts.
 - Demand outside the agreement's weeks is left out, and the report says how much. A demand file with
   no row for the part is refused.
 - Receipts are refused if a note is listed twice, differs from its record, is new and looks like
   another, is dated after the release or before both the start and the first release, or if the total
   would be negative.
+- Two delivery notes look alike if they differ only in case, leading zeros, invisible characters or
+  spaces around them. Beside `DN-1`, both `DN1` and `DN-01` are other notes, and count. A row's part
+  looks like the book's in the same sense.
 - A book's terms can't be changed. An agreement has at most 53 weeks. A week's demand, a receipt and
   a price are at most a billion, and a pack at most a million.
 - Prices have up to four decimal places and no currency. Each cost is rounded to two, a half upward.
