@@ -340,6 +340,15 @@ test "a row isn't taken for another part's because its part is blank or respelle
   })
 }
 
+test "a file that begins with next week keeps this week's demand" with scenarios {
+  in_second_week(() => {
+    write_file("friday", demand_file(100, 2))
+    issued = output_of("issue book --demand friday")
+    expect issued.contains("2026-01-12  frozen       100       100                 200")
+    expect issued.contains("2026-02-23  forecast     100       100                 800")
+  })
+}
+
 // Writes the files that the request needs, and returns its command line.
 fn command_for(request: Request) -> Text {
   match request {
