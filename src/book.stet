@@ -156,6 +156,14 @@ pub fn Book.issue(edit self, dates: Dates, fresh: [Quantity?], receipts: [Receip
     @releases.last() is some(last) and is_permitted(@terms, old @releases, today, last.packs)
   }
 
+  // The demand of a week whose first day has come changes only if that week is listed.
+  spec days_in = dates.effective.day_number() - (old @terms).start.day_number()
+  claim if (old @releases).last() is some(before) and @releases.last() is some(last) {
+    every week, listed in fresh {
+      if 7 * week <= days_in and listed is none { last.demand[week] == before.demand[week] }
+    }
+  }
+
   // It authorizes material for the weeks before the horizon, and for no others.
   spec horizon = (old @terms).week_of(dates.effective) + (old @terms).material_weeks
   claim if succeeds {
