@@ -2,10 +2,6 @@
 
 ## Open questions about the spec
 
-- **Does the current week need nothing if the demand file leaves it out?** Taken as: yes, since its
-  demand may have been canceled. But if Friday's file begins with next week, the parts used this week
-  then count as stock, for good, and the schedule falls short with no warning. The alternatives are to
-  keep the week's last figure, or to refuse the file.
 - **Is a demand file with no row inside the agreement a mistake?** Taken as: no. So last year's file
   cuts the schedule as far as it may, and only the report's last lines say so. It could be refused.
 - **Does an agreement authorize material for its week?** Taken as: only if the last schedule did. If
@@ -26,6 +22,7 @@
 7. A release is never lost or rewritten, even by a crash or by two runs at once.
 8. A new schedule never has the supplier bring more, or sooner, than it takes to avoid a shortage or
    to keep earlier commitments.
+9. The demand of a week that has begun changes only when I list that week.
 
 ## Other rules
 
@@ -50,8 +47,8 @@
   for any further parts up to the highest authorization.
 - A command that would repeat the last release, on the same date, makes no new one.
 - A schedule may be dated in a week that's over only during the week in which the book's first release
-  is entered. For that one week, rules 1 and 2 go by the dates given. An agreement may be dated back
-  to the last release at any time.
+  is entered. For that one week, rules 1, 2 and 9 go by the dates given. An agreement may be dated
+  back to the last release at any time.
 - Only a dry run may be dated after today. After the agreement ends, `issue` still records receipts.
 - Demand outside the agreement's weeks is left out, and the report says how much. A demand file with
   no row for the part is refused.

@@ -321,12 +321,12 @@ fn Book.was_just_agreed(self, week: Week, now: Week) -> Bool {
   @releases.any(release => release.week == now and release.agreement?.week == week)
 }
 
-// A past week that isn't listed keeps its demand, since those parts were used.
+// A week that has begun keeps its demand if it isn't listed, since its parts may have been used.
 fn Book.updated_demand(self, fresh: [Quantity?], now: Week) -> List<Quantity> {
   require fresh.size == @terms.weeks
 
   List.filled_by(@terms.weeks, week => {
     fresh[week]
-      else if week < now and @releases.last() is some(last) { last.demand[week] } else { 0 }
+      else if week <= now and @releases.last() is some(last) { last.demand[week] } else { 0 }
   })
 }

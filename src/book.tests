@@ -49,10 +49,18 @@ test "skipped weeks don't save up their allowances" {
   expect last_packs(book) == [10, 10, 10, 10, 10, 12, 12, 12]
 }
 
-test "past demand is kept unless it's listed again" {
+test "past and current demand is kept unless it's listed again" {
   var book = sample_book()
   book.issue(in_week(2), [none, 70, none, 40, none, none, none, none])
-  expect book.releases[1].demand == [100, 70, 0, 40, 0, 0, 0, 0]
+  expect book.releases[1].demand == [100, 70, 100, 40, 0, 0, 0, 0]
+  book.issue(in_week(2), [none, none, 0, none, none, none, none, none])
+  expect book.releases[2].demand == [100, 70, 0, 0, 0, 0, 0, 0]
+}
+
+test "a first release has no demand to keep" {
+  var book = Book.new(sample_terms())
+  book.issue(in_week(1), steady(100, first: 2))
+  expect book.releases[0].demand[..3] == [0, 0, 100]
 }
 
 test "a release can't be dated before the last one" {

@@ -98,7 +98,7 @@ fn Model.planned(self, day: Int, listed: [Quantity?]) -> Issued {
   }
 
   for week in 0..weeks {
-    if week < now and @issued.last() is some(last) { next.demand[week] = last.demand[week] }
+    if 7 * week <= day and @issued.last() is some(last) { next.demand[week] = last.demand[week] }
     if listed[week] is some(parts) { next.demand[week] = parts }
     for packs in 0..=max(ample, 2 * (@issued.get(@opening(now))?.packs.get(week) else 0)) {
       if @permits(now, week, packs) { next.packs[week] = packs }

@@ -40,13 +40,13 @@ pub spec fn is_best(terms: Terms, releases: [Release], next: Release) -> Bool {
   }
 }
 
-// The release has each week's listed demand. A past week that isn't listed keeps its last figure,
-// and any other needs nothing.
+// The release has each week's listed demand. A past or current week that isn't listed keeps its
+// last figure, and any other needs nothing.
 pub spec fn has_demand(next: Release, releases: [Release], listed: [Quantity?]) -> Bool {
   next.demand.size == listed.size and every week, parts in next.demand {
     if listed[week] is some(given) {
       parts == given
-    } else if week < next.week and releases.last() is some(last) {
+    } else if week <= next.week and releases.last() is some(last) {
       last.demand.get(week) == parts
     } else {
       parts == 0
