@@ -82,7 +82,7 @@ fn issue(path: Path, options: Issue) -> Text {
   }
 
   warning = if options.dry_run { "Dry run: this release hasn't been saved.\n" } else { "" }
-  warning + report.describe_last(current) + report.describe_unused(demand, receipts)
+  warning + report.describe_last(current) + report.describe_inputs(current, demand, receipts)
 }
 
 fn agree(path: Path, options: Agree) -> Text {

@@ -349,6 +349,23 @@ test "a file that begins with next week keeps this week's demand" with scenarios
   })
 }
 
+test "issue says what it kept, before what it left out, and show doesn't" with scenarios {
+  (quantity, kept) = each((1, "1 part"), (1200, "1,200 parts"))
+  in_second_week(() => {
+    write_file("monday", demand_file(quantity, 1))
+    write_file("friday", demand_file(100, 2) + "2026-03-02,70\n")
+    _ = output_of("issue book --demand monday")
+    expect output_of("issue book --demand friday{each("", " --dry-run")}").ends_with("""
+      more
+
+      Kept: demand for {kept} in the week of 2026-01-12, which the file doesn't list
+      Left out: demand for 70 parts outside the agreement's weeks
+
+      """)
+    expect not output_of("show book").contains("Kept")
+  })
+}
+
 // Writes the files that the request needs, and returns its command line.
 fn command_for(request: Request) -> Text {
   match request {
@@ -394,7 +411,7 @@ test "the commands agree with the model, and each release is shown again as it w
       finished = run_command(command_for(request))
       expect finished.exit_code == if is_accepted { 0 } else { 1 }
       if is_accepted {
-        expect plain_lines(finished.stdout) == expected.report(expected.issued.size - 1)
+        expect plain_lines(finished.stdout) == expected.output(request)
       } else {
         expect finished.stdout == "" and read_file("book") == saved
       }

@@ -199,6 +199,21 @@ pub fn Model.report(self, at: Int) -> List<Text> {
   lines + @shortages(release) + @costs(at)
 }
 
+// What the command prints for a request that has just been applied.
+pub fn Model.output(self, request: Request) -> List<Text> {
+  at = @issued.size - 1
+  var lines = @report(at)
+  :issue(day, listed, _) = request else return lines
+  for week, kept in @issued[at].demand {
+    if 7 * week <= day < 7 * week + 7 and listed[week] is none and kept > 0 {
+      what = "{parts(kept)} in the week of {date_of(7 * week)}"
+      lines.push("Kept: demand for {what} which the file doesn't list")
+    }
+  }
+
+  lines
+}
+
 fn Model.table(self, at: Int) -> List<Text> {
   release = @issued[at]
   var rows = "Week of Zone Demand Quantity Change Cumulative To deliver Stock\n"

@@ -46,9 +46,19 @@ pub fn describe_last(book: Book) -> Text {
   describe_release(book, book.releases.size - 1)
 }
 
-// Says what was in the input files but played no part in the schedule.
-pub fn describe_unused(demand: Demand, receipts: Receipts) -> Text {
+// Says where the last release differs from its input files, in what it kept and what it left out.
+pub fn describe_inputs(book: Book, demand: Demand, receipts: Receipts) -> Text {
+  require not book.releases.is_empty()
+
+  release = book.releases[book.releases.size - 1]
+  now = release.week
   var lines = ""
+  if book.terms.has_week(now) and demand.by_week[now] is none and release.demand[now] > 0 {
+    kept = parts(release.demand[now])
+    week = book.terms.first_day(now)
+    lines.add("Kept: demand for {kept} in the week of {week}, which the file doesn't list\n")
+  }
+
   if demand.outside > 0 {
     lines.add("Left out: demand for {parts(demand.outside)} outside the agreement's weeks\n")
   }
