@@ -366,6 +366,18 @@ test "issue says what it kept, before what it left out, and show doesn't" with s
   })
 }
 
+test "an old demand file is refused, and not even its receipts are saved" with scenarios {
+  in_second_week(() => {
+    saved = read_file("book")
+    write_file("old", "date,quantity\n{each("2025-01-20", "2026-01-11", "2026-03-02")},100\n")
+    finished = run_command("issue book --demand old --receipts receipts{each("", " --dry-run")}")
+    expect finished == refused(
+      "can't use the demand: there's no row for this week or a later week of the agreement. If nothing is needed, give a row with 0"
+    )
+    expect read_file("book") == saved
+  })
+}
+
 // Writes the files that the request needs, and returns its command line.
 fn command_for(request: Request) -> Text {
   match request {
