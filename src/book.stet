@@ -164,6 +164,11 @@ pub fn Book.issue(edit self, dates: Dates, fresh: [Quantity?], receipts: [Receip
     }
   }
 
+  // While a week is still to come, nothing is planned from a list of only weeks that are over.
+  claim if succeeds and days_in < 7 * (@terms.weeks - 1) {
+    any week, listed in fresh { listed is not none and days_in < 7 * week + 7 }
+  }
+
   // It authorizes material for the weeks before the horizon, and for no others.
   spec horizon = (old @terms).week_of(dates.effective) + (old @terms).material_weeks
   claim if succeeds {
