@@ -2,8 +2,6 @@
 
 ## Open questions about the spec
 
-- **Is a demand file with no row inside the agreement a mistake?** Taken as: no. So last year's file
-  cuts the schedule as far as it may, and only the report's last lines say so. It could be refused.
 - **Does an agreement authorize material for its week?** Taken as: only if the last schedule did. If
   none has been issued this week, an agreed week can be frozen while the supplier's copy says that its
   material isn't authorized, and the most ever authorized leaves it out. The alternative is to
@@ -23,6 +21,7 @@
 8. A new schedule never has the supplier bring more, or sooner, than it takes to avoid a shortage or
    to keep earlier commitments.
 9. The demand of a week that has begun changes only when I list that week.
+10. A refused file leaves my book exactly as it was.
 
 ## Other rules
 
@@ -51,7 +50,7 @@
   back to the last release at any time.
 - Only a dry run may be dated after today. After the agreement ends, `issue` still records receipts.
 - Demand outside the agreement's weeks is left out, and the report says how much. A demand file with
-  no row for the part is refused.
+  no row for the part is refused, even in the last week or after it.
 - Receipts are refused if a note is listed twice, differs from its record, is new and looks like
   another, is dated after the release or before both the start and the first release, or if the total
   would be negative.

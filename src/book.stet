@@ -83,6 +83,7 @@ fn keeps_percentage(terms: Terms, baseline: Release, before: Release, after: Rel
 pub type Refusal =
   | before_last_release(last: time.Date)
   | week_is_over
+  | stale_demand
   | nothing_issued
   | outside_agreement(day: time.Date)
   | only_a_forecast(day: time.Date)
@@ -93,6 +94,7 @@ pub Refusal is Shown {
     match self {
       :before_last_release(last) => "a release can't be dated before the last one, of {last}"
       :week_is_over => "that date's week is over, so give one in this week, or leave out --date"
+      :stale_demand => "can't use the demand: there's no row for this week or a later week of the agreement. If nothing is needed, give a row with 0"
       :nothing_issued => "no schedule has been issued yet"
       :outside_agreement(day) => "the week of {day} is outside the agreement"
       :only_a_forecast(day) =>
@@ -134,10 +136,13 @@ pub fn Book.issue(edit self, dates: Dates, fresh: [Quantity?], receipts: [Receip
   spec has_stood =
     (old @releases).first() is some(first) and (old @terms).week_of(first.dates.entered) < today
 
-  // It's only refused for its date or its receipts, and never for its demand.
+  // It's only refused for its date, its receipts, or demand that lists no week from its own on.
+  spec own_week = (old @terms).week_of(dates.effective)
   claim succeeds
     == ((old self).is_in_order(dates)
-      and not (has_stood and (old @terms).week_of(dates.effective) < today)
+      and not (has_stood and own_week < today)
+      and (own_week >= @terms.weeks - 1
+        or any week, listed in fresh { week >= own_week and listed is not none })
       and (old @ledger).accepts(receipts, (old self).earliest_delivery(dates), dates.effective)
       and (old @ledger).total_with(receipts) >= 0)
 
@@ -170,7 +175,7 @@ pub fn Book.issue(edit self, dates: Dates, fresh: [Quantity?], receipts: [Receip
   }
 
   // It authorizes material for the weeks before the horizon, and for no others.
-  spec horizon = (old @terms).week_of(dates.effective) + (old @terms).material_weeks
+  spec horizon = own_week + (old @terms).material_weeks
   claim if succeeds {
     @releases.last() is some(last)
       and every week in 0..@terms.weeks { (week < last.authorized_weeks) == (week < horizon) }
@@ -178,6 +183,7 @@ pub fn Book.issue(edit self, dates: Dates, fresh: [Quantity?], receipts: [Receip
 
   now = @week_for(dates)
   @refuse_past_week(dates)
+  @refuse_stale_demand(fresh, now)
   updated = @ledger.including(receipts, @earliest_delivery(dates), dates.effective)
   total = updated.total()
   if total < 0 { fail ledger.Problem.negative_total }
@@ -271,6 +277,15 @@ fn Book.refuse_past_week(self, dates: Dates) {
   today = @terms.week_of(dates.entered)
   if @terms.week_of(dates.effective) < today and @terms.week_of(first.dates.entered) < today {
     fail Refusal.week_is_over
+  }
+}
+
+// An old file would cut every week that's still to come. From the last week on, there are none.
+fn Book.refuse_stale_demand(self, fresh: [Quantity?], now: Week) {
+  require fresh.size == @terms.weeks
+
+  if now < @terms.weeks - 1 and fresh[@terms.weeks_before(now)..].all(listed => listed is none) {
+    fail Refusal.stale_demand
   }
 }
 

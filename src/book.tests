@@ -63,6 +63,20 @@ test "a first release has no demand to keep" {
   expect book.releases[0].demand[..3] == [0, 0, 100]
 }
 
+test "demand has to list a week from the current one on, even if only with 0" {
+  var book = Book.new(sample_terms())
+  expect book.issue(in_week(-1), steady(100, first: 8)) fails :stale_demand
+  third_week: List<Quantity?> = [none, none, 0, none, none, none, none, none]
+  for dates in [in_week(-1), in_week(2, 6)] { book.issue(dates, third_week) }
+  expect book.issue(each(in_week(3), in_week(6, 6)), third_week) fails :stale_demand
+}
+
+test "from the last week on, demand needn't list any week" {
+  var book = sample_book()
+  book.issue(in_week(each(7, 8, 5000)), steady(100, first: 8), [receipt("A", "2026-01-07", 100)])
+  expect book.releases[1].demand == book.releases[0].demand and book.releases[1].received == 100
+}
+
 test "a release can't be dated before the last one" {
   var book = sample_book()
   book.issue(in_week(1, 3), steady(100))

@@ -97,7 +97,10 @@ test "issue compares with the saved schedule, and remembers receipts and the pea
 test "a dry run may look ahead, says what it left out, and saves nothing" with scenarios {
   in_second_week(() => {
     saved = read_file("book")
-    write_file("mixed", "part,date,quantity\nBR-7,2026-06-01,70\nX,2026-01-20,1\n")
+    write_file(
+      "mixed",
+      "part,date,quantity\nBR-7,2026-01-19,0\nBR-7,2026-06-01,70\nX,2026-01-20,1\n",
+    )
     preview = output_of("issue book --demand mixed --date 2026-01-19 --dry-run")
     expect preview.starts_with("Dry run: this release hasn't been saved.\nRelease 2 of 2026-01-19")
     expect preview.ends_with("""

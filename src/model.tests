@@ -33,6 +33,7 @@ pub fn Model.apply(edit self, request: Request) -> Bool {
   next = match request {
     :issue(day, listed, receipts) => {
       if not (@accepts_day(day) and @accepts_receipts(day, receipts)) { return false }
+      if is_stale(day, listed) { return false }
       for receipt in receipts { @receipts.push_unique(receipt) }
       @planned(day, listed)
     }
@@ -52,6 +53,12 @@ pub fn Model.apply(edit self, request: Request) -> Bool {
 }
 
 fn Model.accepts_day(self, day: Int) -> Bool { @issued.all(release => release.day <= day) }
+
+fn is_stale(day: Int, listed: [Quantity?]) -> Bool {
+  if day >= 7 * (weeks - 1) { return false }
+  latest = listed.find_last_where(parts => parts is not none) else return true
+  7 * latest + 6 < day
+}
 
 fn Model.accepts_receipts(self, day: Int, receipts: [Receipt]) -> Bool {
   earliest = date_of(min(@issued.first()?.day else day, 0))

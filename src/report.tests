@@ -74,8 +74,10 @@ test "any terms and any demand can be described" (
 ) {
   var book = Book.new(terms)
   for (day, demand) in [(terms.start, first), (terms.first_day(week), second)] {
-    book.issue(Dates { effective: day, entered: day }, demand[..terms.weeks])
-  }
+    book.issue(Dates { effective: day, entered: day }, demand[..terms.weeks]) catch :stale_demand {
+      continue
+    }
 
-  expect describe_last(book).contains("Most ever authorized")
+    expect describe_last(book).contains("Most ever authorized")
+  }
 }
