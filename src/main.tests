@@ -151,6 +151,17 @@ test "agree changes a frozen week on the record, and the next schedule keeps it"
   })
 }
 
+test "a week that's agreed and frozen has its material authorized" with scenarios {
+  in_second_week(() => {
+    _ = output_of(new_book.replace("new book", "new short") + " --material-weeks 2")
+    _ = output_of("issue short --demand steady --date 2026-01-05")
+    agreed =
+      output_of("agree short --week 2026-01-19 --quantity 300 --reference mail --date 2026-01-12")
+    expect agreed.contains("Most ever authorized: 500 parts, in release 2 of 2026-01-12")
+    expect output_of("show short --csv").contains("2026-01-19,frozen,30,300,500,300,yes\n")
+  })
+}
+
 test "agree can cancel a backlog" with scenarios {
   in_second_week(() => {
     write_file("short", "note,date,quantity\nA,2026-01-09,70\n")
