@@ -4,7 +4,7 @@ import json { Json }
 import time
 import ./ledger { Ledger, Receipt }
 import ./planner { Allowance, is_allowed }
-import ./promises { has_demand, is_best, is_permitted, opening, permits }
+import ./promises { authorizes_firm_weeks, has_demand, is_best, is_permitted, opening, permits }
 import ./supply
 import ./terms { Name, Packs, Quantity, Received, Terms, Week, WeekCount }
 
@@ -122,6 +122,10 @@ pub fn Book.issue(edit self, dates: Dates, fresh: [Quantity?], receipts: [Receip
   claim if fails { identical(self, old self) }
   claim @releases.size <= (old @releases).size + 1
   claim every release in @releases[(old @releases).size..] { release.agreement is none }
+  claim every release in @releases[(old @releases).size..] {
+    authorizes_firm_weeks(@terms, release)
+  }
+
   claim if succeeds {
     every receipt in receipts {
       @ledger.deliveries.get(receipt.note)?.quantity == receipt.quantity
@@ -211,6 +215,9 @@ pub fn Book.agree(edit self, dates: Dates, day: time.Date, quantity: Quantity, r
   claim @terms == old @terms and @releases.starts_with(old @releases)
   claim if fails { identical(self, old self) }
   claim identical(@ledger, old @ledger) and @releases.size <= (old @releases).size + 1
+  claim every release in @releases[(old @releases).size..] {
+    authorizes_firm_weeks(@terms, release)
+  }
 
   // Any whole packs can be agreed, for any week of the agreement that's more than a forecast.
   spec agreed_week = (old @terms).week_of(day)

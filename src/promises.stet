@@ -53,3 +53,11 @@ pub spec fn has_demand(next: Release, releases: [Release], listed: [Quantity?]) 
     }
   }
 }
+
+// The supplier may buy material for every week that's past or frozen on the release's date.
+pub spec fn authorizes_firm_weeks(terms: Terms, release: Release) -> Bool {
+  days_in = release.dates.effective.day_number() - terms.start.day_number()
+  every week in 0..terms.weeks {
+    if 7 * week + 6 < days_in + 7 * terms.frozen_weeks { week < release.authorized_weeks }
+  }
+}
