@@ -2,10 +2,7 @@
 
 ## Open questions about the spec
 
-- **Does an agreement authorize material for its week?** Taken as: only if the last schedule did. If
-  none has been issued this week, an agreed week can be frozen while the supplier's copy says that its
-  material isn't authorized, and the most ever authorized leaves it out. The alternative is to
-  authorize up to the agreed week, and so any weeks before it that nobody has replanned.
+None.
 
 ## Rules that must always hold
 
@@ -22,6 +19,7 @@
    to keep earlier commitments.
 9. The demand of a week that has begun changes only when I list that week.
 10. A refused file leaves my book exactly as it was.
+11. Every new release authorizes material for all of its past and frozen weeks.
 
 ## Other rules
 
@@ -40,7 +38,9 @@
   Unmet demand carries over, so a week's shortage includes those before it.
 - Receipts fill the oldest weeks first, so what's left to deliver may be part of a pack.
 - An agreed flexible week holds for the rest of the week in which it was agreed. A forecast week
-  can't be agreed. An agreement replans no other week, and authorizes material for no further weeks.
+  can't be agreed. An agreement replans no other week.
+- A saved release keeps its figures, even if it authorized less than rule 11 asks. Entering its
+  agreement again then makes a new release, which authorizes more.
 - Every saved release counts toward the highest authorization, even if a rerun takes it back.
 - Backing away costs the price of the frozen and overdue parts that haven't arrived, plus the material
   for any further parts up to the highest authorization.

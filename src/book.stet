@@ -209,8 +209,7 @@ pub fn Book.issue(edit self, dates: Dates, fresh: [Quantity?], receipts: [Receip
   @ledger = updated
 }
 
-// Releases the last schedule again, with an agreed quantity for the week that `day` is in. It
-// authorizes material for no further weeks, since those haven't been planned from fresh demand.
+// Releases the last schedule again, with an agreed quantity for the week that `day` is in.
 pub fn Book.agree(edit self, dates: Dates, day: time.Date, quantity: Quantity, reference: Name) {
   claim @terms == old @terms and @releases.starts_with(old @releases)
   claim if fails { identical(self, old self) }
@@ -229,7 +228,7 @@ pub fn Book.agree(edit self, dates: Dates, day: time.Date, quantity: Quantity, r
         < @terms.week_of(dates.effective) + @terms.frozen_weeks + @terms.flexible_weeks
       and quantity % @terms.pack_size == 0)
 
-  // The release that stands records the agreement, and changes nothing but that week's quantity.
+  // The release that stands records the agreement, and replans nothing.
   claim if succeeds {
     @releases.last() is some(last)
       and (old @releases).last() is some(before)
@@ -238,8 +237,21 @@ pub fn Book.agree(edit self, dates: Dates, day: time.Date, quantity: Quantity, r
       and last.packs[agreed_week] * @terms.pack_size == quantity
       and last.packs == before.packs.with_item_at(agreed_week, last.packs[agreed_week])
       and last.demand == before.demand
-      and last.authorized_weeks == before.authorized_weeks
       and last.received == before.received
+  }
+
+  // It authorizes what was authorized, what's past or frozen, and every week up to the agreed one
+  // if that's within the material weeks. It authorizes no others.
+  spec own_week = (old @terms).week_of(dates.effective)
+  claim if succeeds {
+    @releases.last() is some(last)
+      and (old @releases).last() is some(before)
+      and every week in 0..@terms.weeks {
+        (week < last.authorized_weeks)
+          == (week < before.authorized_weeks
+            or week < own_week + @terms.frozen_weeks
+            or week <= agreed_week < own_week + @terms.material_weeks)
+      }
   }
 
   now = @week_for(dates)
@@ -251,8 +263,21 @@ pub fn Book.agree(edit self, dates: Dates, day: time.Date, quantity: Quantity, r
 
   var packs = last.packs
   packs[week] = quantity / @terms.pack_size
-  agreement = Agreement { week, reference }
-  next = Release { ..last, dates, week: now, baseline: @baseline(now), agreement, packs }
+
+  // Later weeks wait for a schedule, since they haven't been planned from fresh demand.
+  var horizon = max(last.authorized_weeks, now + @terms.frozen_weeks)
+  if week < now + @terms.material_weeks { horizon = max(horizon, week + 1) }
+
+  next = Release {
+    ..last,
+    dates,
+    week: now,
+    baseline: @baseline(now),
+    agreement: Agreement { week, reference },
+    packs,
+    authorized_weeks: @terms.weeks_before(horizon),
+  }
+
   if not @would_repeat(next) { @releases.push(next) }
 }
 

@@ -128,6 +128,23 @@ test "an agreement between two runs doesn't renew the other weeks' allowances" {
   expect last_packs(book)[..6] == [10, 0, 10, 12, 12, 12]
 }
 
+test "an agreement authorizes the firm weeks, and its own if that's within the material weeks" {
+  (now, agreed, authorized_weeks) = each(
+    (0, 0, 3),  // As before.
+    (1, 3, 4),  // The last of the material weeks.
+    (1, 4, 3),  // The first beyond them.
+    (3, 0, 5),  // Through the frozen weeks, whichever week is agreed.
+    (3, 7, 5),
+    (7, 0, 8),  // Never past the agreement's end.
+    (5000, 0, 8),
+  )
+  var book = Book.new(Terms { ..sample_terms(), material_weeks: 3 })
+  book.issue(in_week(0), steady(100))
+  book.agree(in_week(now), day_in(agreed), 300, "mail")
+  expect book.releases[0].authorized_weeks == 3
+  expect book.releases[1].authorized_weeks == authorized_weeks
+}
+
 test "an agreement is refused where it makes no sense" {
   var empty = Book.new(sample_terms()), book = sample_book()
   expect empty.agree(in_week(0), day_in(0), 10, "x") fails :nothing_issued

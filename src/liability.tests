@@ -34,7 +34,7 @@ test "material that was delivered as parts is no longer a liability" {
   expect (liability.stranded, liability.firm, liability.material_only) == (0, 0, 0)
 }
 
-test "an agreement in a later week doesn't authorize any further weeks" {
+test "an agreement within the authorized weeks doesn't authorize any further ones" {
   var book = sample_book()
   book.agree(in_week(2), in_week(2).effective, 0, "mail 20")
   expect as_of(book, 1).authorized == 400 and as_of(book, 1).peak == 500

@@ -162,6 +162,20 @@ test "a week that's agreed and frozen has its material authorized" with scenario
   })
 }
 
+test "a saved agreement that authorized less keeps its figures, and can be agreed again"
+    with scenarios {
+  in_second_week(() => {
+    agree = "agree short --week 2026-01-19 --quantity 300 --reference mail"
+    _ = output_of(new_book.replace("new book", "new short") + " --material-weeks 2")
+    _ = output_of("issue short --demand steady --date 2026-01-05")
+    _ = output_of(agree)
+    saved = read_file("short") else panic("the book was saved")
+    write_file("short", saved.replace(`"authorized_weeks": 3`, `"authorized_weeks": 2`))
+    expect output_of(agree).contains("Most ever authorized: 500 parts, in release 3")
+    expect output_of("show short --release 2").contains("Most ever authorized: 200 parts")
+  })
+}
+
 test "agree can cancel a backlog" with scenarios {
   in_second_week(() => {
     write_file("short", "note,date,quantity\nA,2026-01-09,70\n")

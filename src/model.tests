@@ -44,6 +44,12 @@ pub fn Model.apply(edit self, request: Request) -> Bool {
       if @zone(week, day.floor_div(7)) == "forecast" { return false }
       if parts % @terms.pack_size != 0 { return false }
       last.packs[week] = parts / @terms.pack_size
+      for each in 0..weeks {
+        is_firm = @zone(each, day.floor_div(7)) is "past" | "frozen"
+        is_covered = each == week and week - day.floor_div(7) < @terms.material_weeks
+        if (is_firm or is_covered) and each >= last.horizon { last.horizon = each + 1 }
+      }
+
       Issued { ..last, day, agreed_week: week }
     }
   }
