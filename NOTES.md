@@ -59,4 +59,5 @@ None.
   looks like the book's in the same sense.
 - A book's terms can't be changed. An agreement has at most 53 weeks. A week's demand, a receipt and
   a price are at most a billion, and a pack at most a million.
-- Prices have up to four decimal places and no currency. Each cost is rounded to two, a half upward.
+- Prices have up to four decimal places and no currency. They're shown with two to four, as few as are
+  exact. Each cost is rounded to two, a half upward.

@@ -49,6 +49,7 @@ test "new starts a book, and never replaces one" with scenarios {
       stdout: """
         BR-7 from Acme, 2026-01-05 to 2026-03-01, in packs of 10
         Weeks frozen: 2. Flexible by 20%: 3. Authorized for material: 5.
+        Price: 4.00. Material cost: 1.50. Opening stock: 0.
 
         """,
     }
@@ -274,6 +275,7 @@ test "history lists every release, with agreements and late entries" with scenar
     expect output_of("history book") == """
       BR-7 from Acme, 2026-01-05 to 2026-03-01, in packs of 10
       Weeks frozen: 2. Flexible by 20%: 3. Authorized for material: 5.
+      Price: 4.00. Material cost: 1.50. Opening stock: 0.
 
       Release  Date        Called off  Received  Authorized  Remarks
             1  2026-01-05         800         0         500  entered on 2026-01-14

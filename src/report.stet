@@ -7,7 +7,7 @@ import ./inputs { Demand, Receipts }
 import ./liability
 import ./statements
 import ./supply
-import ./terms { Terms }
+import ./terms { Price, Terms }
 
 fn title(terms: Terms) -> Text {
   printf.replace_control_chars("{terms.part} from {terms.supplier}")
@@ -17,6 +17,7 @@ pub fn describe_terms(terms: Terms) -> Text {
   """
     {title(terms)}, {terms.start} to {terms.last_day()}, in packs of {terms.pack_size.with_commas()}
     Weeks frozen: {terms.frozen_weeks}. Flexible by {terms.percent}%: {terms.flexible_weeks}. Authorized for material: {terms.material_weeks}.
+    Price: {exact_price(terms.price)}. Material cost: {exact_price(terms.material_cost)}. Opening stock: {terms.opening_stock.with_commas()}.
 
     """
 }
@@ -238,3 +239,8 @@ fn signed(change: Int) -> Text {
 }
 
 fn money(cents: i128) -> Text { "{cents / 100}.{Int(cents % 100).zero_pad(2)}".with_commas() }
+
+// A price's text has four decimal places, of which the last two are only shown if they're needed.
+fn exact_price(price: Price) -> Text {
+  price.text().trim_suffix("0").trim_suffix("0").with_commas()
+}

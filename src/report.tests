@@ -1,6 +1,6 @@
 import ./book { Dates }
-import ./helpers { in_week, receipt, sample_book, steady }
-import ./terms { Quantity, WeekCount }
+import ./helpers { in_week, receipt, sample_book, sample_terms, steady }
+import ./terms { Money, Quantity, WeekCount }
 
 test "a rise in demand, with a short delivery" {
   var book = sample_book()
@@ -80,4 +80,25 @@ test "any terms and any demand can be described" (
 
     expect describe_last(book).contains("Most ever authorized")
   }
+}
+
+test "the terms show each price exactly, and commas for thousands" {
+  terms = Terms {
+    ..sample_terms(),
+    price: 1234.5678,
+    material_cost: 1000.125,
+    opening_stock: 20_000,
+  }
+
+  expect describe_terms(terms)
+    .ends_with("\nPrice: 1,234.5678. Material cost: 1,000.125. Opening stock: 20,000.\n")
+  expect exact_price(0) == "0.00" and exact_price(0.0001) == "0.0001" and exact_price(0.1) == "0.10"
+  expect exact_price(1_000_000_000) == "1,000,000,000.00"
+}
+
+test "any price reads back, from as few places as will do" (price: Price) {
+  shown = exact_price(price)
+  (_, some(places)) = shown.cut('.') else panic("a price has a point")
+  expect Money.read(shown.replace(",", "")) == price
+  expect places.size == 2 or (places.size is 3 | 4 and not places.ends_with("0"))
 }

@@ -33,5 +33,5 @@ grep -qF 'Received: 100,000,000,000,000. Surplus: 99,947,000,000,000.' out
 "$PROGRAM" agree book --week 2025-01-01 --quantity 0 --reference call --date 2026-01-07 > out
 grep -qF 'Surplus: 99,948,000,000,000.' out
 [ "$("$PROGRAM" show book --csv | wc -l)" -eq 54 ]
-[ "$("$PROGRAM" history book | wc -l)" -eq 59 ]
+[ "$("$PROGRAM" history book | wc -l)" -eq 60 ]
 echo "the largest agreement took $(( $(date +%s) - start )) s"
