@@ -113,6 +113,14 @@ test "a dry run may look ahead, says what it left out, and saves nothing" with s
   })
 }
 
+test "a dry run that would repeat the last release says so" with scenarios {
+  in_second_week(() => {
+    issued = output_of("issue book --demand high")
+    expect output_of("issue book --demand high --dry-run")
+      == "Dry run: this would make no new release.\n{issued}"
+  })
+}
+
 test "an issue that's refused says why, and changes nothing" with scenarios {
   in_second_week(() => {
     saved = read_file("book")
