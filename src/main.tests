@@ -439,6 +439,25 @@ fn command_for(request: Request) -> Text {
   }
 }
 
+// A dry run has to save nothing, and foretell all that the command then does.
+fn run_after_dry_run(command: Str) -> CommandResult {
+  (saved, history) = (read_file("book"), output_of("history book"))
+  preview = run_command("{command} --dry-run")
+  expect read_file("book") == saved
+
+  finished = run_command(command)
+  notice = if finished.exit_code != 0 {
+    ""
+  } else if output_of("history book") == history {
+    "Dry run: this would make no new release.\n"
+  } else {
+    "Dry run: this release hasn't been saved.\n"
+  }
+
+  expect preview == CommandResult { ..finished, stdout: notice + finished.stdout }
+  finished
+}
+
 type Steps = List<Step> where it.size <= 12
 
 test "the commands agree with the model, and each release is shown again as it was issued" (
@@ -458,7 +477,13 @@ test "the commands agree with the model, and each release is shown again as it w
     )
     final = play(setup, steps, (request, is_accepted, expected) => {
       saved = read_file("book")
-      finished = run_command(command_for(request))
+      command = command_for(request)
+      finished = if request is :issue(_, _, _) {
+        run_after_dry_run(command)
+      } else {
+        run_command(command)
+      }
+
       expect finished.exit_code == if is_accepted { 0 } else { 1 }
       if is_accepted {
         expect plain_lines(finished.stdout) == expected.output(request)
