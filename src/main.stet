@@ -71,8 +71,15 @@ fn issue(path: Path, options: Issue) -> Text {
   }
 
   dates = dates_for(options.date)
+  var warning = ""
   if options.dry_run {
+    saved_count = current.releases.size
     current.issue(dates, demand.by_week, receipts.rows)
+    warning = if current.releases.size == saved_count {
+      "Dry run: this would make no new release.\n"
+    } else {
+      "Dry run: this release hasn't been saved.\n"
+    }
   } else {
     refuse_future(dates)
     current = storage.update(path, (edit latest) => {
@@ -81,7 +88,6 @@ fn issue(path: Path, options: Issue) -> Text {
     })
   }
 
-  warning = if options.dry_run { "Dry run: this release hasn't been saved.\n" } else { "" }
   warning + report.describe_last(current) + report.describe_inputs(current, demand, receipts)
 }
 
