@@ -18,6 +18,11 @@ claim before storage.encode(saved) {
   storage.decode never called or (last storage.decode returned was and saved.extends(was))
 }
 
+// Nothing is saved once a file has been refused, whether as it's read or by the book.
+claim before storage.encode(_) {
+  inputs.read_demand never failed and inputs.read_receipts never failed and Book.issue never failed
+}
+
 // No other code can change a file, and io.save_new never replaces one.
 claim never uses files except [files.read, io.save_new, storage.update]
 
