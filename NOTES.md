@@ -2,7 +2,9 @@
 
 ## Open questions about the spec
 
-None.
+- **Which week is the current one, while a book's history is typed in?** Taken as: that of the
+  release's date, as for frozen weeks. So during a book's first week, a schedule that's dated back
+  gives no demand to a later week that it doesn't list, even one that has really begun.
 
 ## Rules that must always hold
 
