@@ -2,9 +2,7 @@
 
 ## Open questions about the spec
 
-- **Which week is the current one, while a book's history is typed in?** Taken as: that of the
-  release's date, as for frozen weeks. So during a book's first week, a schedule that's dated back
-  gives no demand to a later week that it doesn't list, even one that has really begun.
+None.
 
 ## Rules that must always hold
 
@@ -14,18 +12,23 @@
 3. Everything due so far, minus everything received so far, is exactly the backlog or surplus. No
    delivery is counted twice.
 4. Every week's quantity is a whole number of packs.
-5. A new schedule leaves me short only where no permitted schedule could do better, and I'm told.
+5. A new schedule leaves me short, or below target, only where no permitted schedule could do better,
+   and I'm told.
 6. The most material that I ever authorized is never forgotten, however far demand falls.
 7. A release is never lost or rewritten, even by a crash or by two runs at once.
-8. A new schedule never has the supplier bring more, or sooner, than it takes to avoid a shortage or
+8. A new schedule never has the supplier bring more, or sooner, than it takes to reach the targets or
    to keep earlier commitments.
 9. The demand of a week that has begun changes only when I list that week.
 10. A refused file leaves my book exactly as it was.
 11. Every new release authorizes material for all of its past and frozen weeks.
+12. Nothing from before a count is counted again: a late delivery note dated before it lowers what's
+    owed without adding stock, and restating earlier demand moves no stock.
+13. A saved release always shows the figures that it was issued with, whatever I enter later.
 
 ## Other rules
 
 - Every week begins on the weekday of the agreement's start, and "today" is the local date.
+- The release's date decides which week is the current one, whenever the release is entered.
 - A week's quantity is due at the end of that week. So parts that arrive during their own week show as
   a surplus until the week is over, and are never a backlog before.
 - The first release may ask for anything from its own week on, and for nothing in earlier weeks.
@@ -37,7 +40,15 @@
 - Parts that came early are still called off in the weeks that use them, unless that would make the
   supplier bring more, or sooner, than is needed. Then they stay a surplus for longer.
 - A backlog stays owed and isn't ordered again. Stock and shortages assume that it arrives this week.
-  Unmet demand carries over, so a week's shortage includes those before it.
+  Unmet demand carries over, so a week's shortage includes those before it, back to the counted week.
+- A count is what was on hand when its release's week began, and that has to be a week of the
+  agreement. It replaces the records of all earlier weeks, and changes nothing that's due or received.
+- A week's target is the safety stock, or the demand of the agreement's later weeks if that's less.
+- A count and a safety stock stay in force until they're given again. The same count in a later week
+  is a new count. A count can be replaced, but not withdrawn.
+- A return that's entered late, and dated before a count, raises what's owed and leaves the count alone.
+- A surplus stays a surplus even if a count finds that its parts are gone. So the schedule calls those
+  parts off before the supplier has to bring any more.
 - Receipts fill the oldest weeks first, so what's left to deliver may be part of a pack.
 - An agreed flexible week holds for the rest of the week in which it was agreed. A forecast week
   can't be agreed. An agreement replans no other week.
@@ -59,7 +70,8 @@
 - Two delivery notes look alike if they differ only in case, leading zeros, invisible characters or
   spaces around them. Beside `DN-1`, both `DN1` and `DN-01` are other notes, and count. A row's part
   looks like the book's in the same sense.
-- A book's terms can't be changed. An agreement has at most 53 weeks. A week's demand, a receipt and
-  a price are at most a billion, and a pack at most a million.
+- A book's terms can't be changed. An agreement has at most 53 weeks. A week's demand, a receipt, a
+  count, a safety stock and a price are at most a billion, and a pack at most a million. A week holds
+  at most 53 billion packs, which only binds once a count has written off billions of parts.
 - Prices have up to four decimal places and no currency. They're shown with two to four, as few as are
   exact. Each cost is rounded to two, a half upward.
