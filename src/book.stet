@@ -5,7 +5,7 @@ import time
 import ./ledger { Ledger, Receipt }
 import ./planner { Allowance, is_allowed }
 import ./promises { authorizes_firm_weeks, has_demand, is_best, is_permitted, opening, permits }
-import ./supply
+import ./supply { Outlook }
 import ./terms { Name, Packs, Quantity, Received, Terms, Week, WeekCount }
 
 // The date that a release carries, and the day on which it was really entered.
@@ -24,6 +24,8 @@ pub data Release {
   authorized_weeks: WeekCount,  // The supplier may buy material for this many weeks from the start.
   received: Received,           // Since the agreement began.
 }
+
+pub fn Release.outlook(self) -> Outlook { Outlook { demand: @demand, received: @received } }
 
 // The claims are also tested whenever a book is read. They don't use the zones or the allowances,
 // so that a slip in those can't hide in both.
@@ -193,7 +195,7 @@ pub fn Book.issue(edit self, dates: Dates, fresh: [Quantity?], receipts: [Receip
   if total < 0 { fail ledger.Problem.negative_total }
   received = Received.of(total) else panic("a billion receipts don't fit in memory")
   demand = @updated_demand(fresh, now)
-  packs = supply.best_schedule(@terms, @allowances(now), demand, received)
+  packs = supply.best_schedule(@terms, @allowances(now), Outlook { demand, received })
   next = Release {
     dates,
     week: now,

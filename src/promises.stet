@@ -33,9 +33,9 @@ pub spec fn is_permitted(terms: Terms, releases: [Release], now: Int, schedule: 
 pub spec fn is_best(terms: Terms, releases: [Release], next: Release) -> Bool {
   is_permitted(terms, releases, next.week, next.packs) and every other: List<Packs> {
     if is_permitted(terms, releases, next.week, other) {
-      is_never_shorter(terms, next.packs, other, next.demand, next.received)
+      is_never_shorter(terms, next.packs, other, next.outlook())
         and (never_brings_more(terms, next.packs, other, next.received)
-          or not is_never_shorter(terms, other, next.packs, next.demand, next.received))
+          or not is_never_shorter(terms, other, next.packs, next.outlook()))
     }
   }
 }

@@ -129,7 +129,7 @@ fn heading(book: Book, at: Size) -> Text {
 // A past week is only listed if it's overdue or has just been changed.
 fn schedule_table(terms: Terms, release: Release, previous: read Release?) -> Text {
   open = supply.still_to_deliver(terms, release.packs, release.received)
-  stock = supply.projected_stock(terms, release.packs, release.demand, release.received)
+  stock = supply.projected_stock(terms, release.packs, release.outlook())
   var rows: List<List<Text>> = [
     ["Week of", "Zone", "Demand", "Quantity", "Change", "Cumulative", "To deliver", "Stock"],
   ]
@@ -183,9 +183,7 @@ fn shortage_lines(terms: Terms, release: Release) -> Text {
   if release.week >= terms.weeks { return "" }
 
   var lines = ""
-  for week, stock in supply.projected_stock(
-    terms, release.packs, release.demand, release.received,
-  ) {
+  for week, stock in supply.projected_stock(terms, release.packs, release.outlook()) {
     invariant lines
       == range_list(0, week).flat_map(done => statements.shortage(terms, release, done))
 

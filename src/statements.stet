@@ -32,7 +32,7 @@ pub spec fn shortage(terms: Terms, release: Release, week: Int) -> [u8] {
     return ""
   }
 
-  short = -stock_after(terms, release.packs, release.demand, release.received, week)
+  short = -stock_after(terms, release.packs, release.outlook(), week)
   if week < release.week or short <= 0 { return "" }
 
   "  ".bytes

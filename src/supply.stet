@@ -5,6 +5,9 @@ import ./terms { PackSize, Packs, Quantity, Received, Terms, WeekCount, max_pack
 
 pub type Balance = backlog(Int) | level | surplus(Int)
 
+// All that decides the factory's stock, apart from the terms and the schedule.
+pub data Outlook { demand: List<Quantity>, received: Received }
+
 // Returns the parts that are called off in the first `weeks` weeks.
 pub fn called_off(terms: Terms, packs: [Packs], weeks: WeekCount) -> Int {
   require weeks <= packs.size
@@ -59,34 +62,29 @@ pub fn still_to_deliver(terms: Terms, packs: [Packs], received: Received) -> Lis
 }
 
 // The stock at the end of a week, if the supplier has caught up by then. A shortage is negative.
-pub spec fn stock_after(
-  terms: Terms,
-  packs: [Packs],
-  demand: [Quantity],
-  received: Int,
-  week: Int,
-) -> Int {
-  require 0 <= week < packs.size and week < demand.size
+pub spec fn stock_after(terms: Terms, packs: [Packs], outlook: Outlook, week: Int) -> Int {
+  require 0 <= week < packs.size and week < outlook.demand.size
 
-  delivered = max(packs[..week + 1].sum() * terms.pack_size, received)
-  terms.opening_stock + delivered - demand[..week + 1].sum()
+  to_deliver = max(packs[..week + 1].sum() * terms.pack_size - outlook.received, 0)
+  terms.opening_stock + outlook.received + to_deliver - outlook.demand[..week + 1].sum()
 }
 
-pub fn projected_stock(
-  terms: Terms,
-  packs: [Packs],
-  demand: [Quantity],
-  received: Received,
-) -> List<Int> {
-  require packs.size == demand.size <= max_weeks
+pub fn projected_stock(terms: Terms, packs: [Packs], outlook: Outlook) -> List<Int> {
+  require packs.size == outlook.demand.size <= max_weeks
   claim result.size == packs.size
-  claim every week, stock in result { stock == stock_after(terms, packs, demand, received, week) }
+  claim every week, stock in result { stock == stock_after(terms, packs, outlook, week) }
 
   List.filled_by(packs.size, week => {
-    terms.opening_stock
-      + max(called_off(terms, packs, week + 1), received)
-      - demand[..week + 1].sum()
+    max(called_off(terms, packs, week + 1), outlook.received) - needed_parts(terms, outlook, week)
   })
+}
+
+// Returns how many parts have to arrive from the start, for this week to close with a stock of
+// zero.
+fn needed_parts(terms: Terms, outlook: Outlook, week: Size) -> Int {
+  require week < outlook.demand.size <= max_weeks
+
+  outlook.demand[..week + 1].sum() - terms.opening_stock
 }
 
 // Wherever `packs` leaves the factory short, `other` leaves it at least as short.
@@ -94,12 +92,10 @@ pub spec fn is_never_shorter(
   terms: Terms,
   packs: [Packs],
   other: [Packs],
-  demand: [Quantity],
-  received: Int,
+  outlook: Outlook,
 ) -> Bool {
-  packs.size == other.size == demand.size and every week in 0..demand.size {
-    stock_after(terms, packs, demand, received, week)
-      >= min(stock_after(terms, other, demand, received, week), 0)
+  packs.size == other.size == outlook.demand.size and every week in 0..packs.size {
+    stock_after(terms, packs, outlook, week) >= min(stock_after(terms, other, outlook, week), 0)
   }
 }
 
@@ -111,32 +107,27 @@ pub spec fn never_brings_more(terms: Terms, packs: [Packs], other: [Packs], rece
   }
 }
 
-pub fn best_schedule(
-  terms: Terms,
-  allowances: [Allowance],
-  demand: [Quantity],
-  received: Received,
-) -> List<Packs> {
-  require allowances.size == demand.size <= max_weeks
+pub fn best_schedule(terms: Terms, allowances: [Allowance], outlook: Outlook) -> List<Packs> {
+  require allowances.size == outlook.demand.size <= max_weeks
   claim is_allowed(result, allowances)
 
   // Every shortage is unavoidable.
   claim every other: List<Packs> {
-    if is_allowed(other, allowances) { is_never_shorter(terms, result, other, demand, received) }
+    if is_allowed(other, allowances) { is_never_shorter(terms, result, other, outlook) }
   }
 
   // Nothing is called off too much or too early: to bring less, a schedule has to be shorter.
   claim every other: List<Packs> {
-    if is_allowed(other, allowances) and is_never_shorter(terms, other, result, demand, received) {
-      never_brings_more(terms, result, other, received)
+    if is_allowed(other, allowances) and is_never_shorter(terms, other, result, outlook) {
+      never_brings_more(terms, result, other, outlook.received)
     }
   }
 
-  needs = List.filled_by(demand.size, week => {
-    needed_packs(demand[..week + 1].sum() - terms.opening_stock, terms.pack_size, received)
+  needs = List.filled_by(allowances.size, week => {
+    needed_packs(needed_parts(terms, outlook, week), terms.pack_size, outlook.received)
   })
 
-  planner.plan_after(allowances, needs, arrived: received / terms.pack_size)
+  planner.plan_after(allowances, needs, arrived: outlook.received / terms.pack_size)
 }
 
 // Returns how many packs have to be called off from the start, to have this many parts.

@@ -15,5 +15,6 @@ test "receipts fill the oldest weeks first" {
 
 test "stock counts a surplus once, and a shortage carries over until it's made up" {
   terms = Terms { ..sample_terms(), opening_stock: 5 }
-  expect projected_stock(terms, [10, 5, 7, 9], [100, 80, 50, 0], 160) == [65, -15, -5, 85]
+  outlook = Outlook { demand: [100, 80, 50, 0], received: 160 }
+  expect projected_stock(terms, [10, 5, 7, 9], outlook) == [65, -15, -5, 85]
 }
