@@ -4,9 +4,11 @@ import json { Json }
 import time
 import ./ledger { Ledger, Receipt }
 import ./planner { Allowance, is_allowed }
-import ./promises { authorizes_firm_weeks, has_demand, is_best, is_permitted, opening, permits }
-import ./supply { Outlook }
-import ./terms { Name, Packs, Quantity, Received, Terms, Week, WeekCount }
+import ./promises {
+  authorizes_firm_weeks, has_count, has_demand, is_best, is_permitted, opening, permits,
+}
+import ./supply { Count, Outlook }
+import ./terms { Name, NetReceived, Packs, Quantity, Received, Terms, Week, WeekCount }
 
 // The date that a release carries, and the day on which it was really entered.
 pub data Dates { effective: time.Date, entered: time.Date }
@@ -23,9 +25,12 @@ pub data Release {
   demand: List<Quantity>,       // Likewise.
   authorized_weeks: WeekCount,  // The supplier may buy material for this many weeks from the start.
   received: Received,           // Since the agreement began.
+  count: Count? = none,         // The latest count, which may be from an earlier week.
 }
 
-pub fn Release.outlook(self) -> Outlook { Outlook { demand: @demand, received: @received } }
+pub fn Release.outlook(self) -> Outlook {
+  Outlook { demand: @demand, received: @received, count: @count }
+}
 
 // The claims are also tested whenever a book is read. They don't use the zones or the allowances,
 // so that a slip in those can't hide in both.
@@ -50,6 +55,7 @@ fn is_complete(terms: Terms, release: Release) -> Bool {
     and release.demand.size == terms.weeks
     and release.authorized_weeks <= terms.weeks
     and not (release.agreement is some(agreement) and not terms.has_week(agreement.week))
+    and not (release.count is some(count) and not terms.has_week(count.week))
     and release.week == terms.week_of(release.dates.effective)
 }
 
@@ -86,6 +92,7 @@ pub type Refusal =
   | before_last_release(last: time.Date)
   | week_is_over
   | stale_demand
+  | count_outside_agreement
   | nothing_issued
   | outside_agreement(day: time.Date)
   | only_a_forecast(day: time.Date)
@@ -97,6 +104,7 @@ pub Refusal is Shown {
       :before_last_release(last) => "a release can't be dated before the last one, of {last}"
       :week_is_over => "that date's week is over, so give one in this week, or leave out --date"
       :stale_demand => "can't use the demand: there's no row for this week or a later week of the agreement. If nothing is needed, give a row with 0"
+      :count_outside_agreement => "a count has to be in a week of the agreement"
       :nothing_issued => "no schedule has been issued yet"
       :outside_agreement(day) => "the week of {day} is outside the agreement"
       :only_a_forecast(day) =>
@@ -118,7 +126,14 @@ pub spec fn Book.extends(self, earlier: Book) -> Bool {
 pub fn Book.new(terms: Terms) -> Book { Book { terms, releases: [], ledger: Ledger {} } }
 
 // Releases the next schedule. `fresh` has the demand for each week that the factory listed.
-pub fn Book.issue(edit self, dates: Dates, fresh: [Quantity?], receipts: [Receipt] = []) {
+// `counted` is what was on hand when the release's week began.
+pub fn Book.issue(
+  edit self,
+  dates: Dates,
+  fresh: [Quantity?],
+  receipts: [Receipt] = [],
+  counted: Quantity? = none,
+) {
   require fresh.size == @terms.weeks
   claim @terms == old @terms and @releases.starts_with(old @releases)
   claim if fails { identical(self, old self) }
@@ -142,7 +157,8 @@ pub fn Book.issue(edit self, dates: Dates, fresh: [Quantity?], receipts: [Receip
   spec has_stood =
     (old @releases).first() is some(first) and (old @terms).week_of(first.dates.entered) < today
 
-  // It's only refused for its date, its receipts, or demand that lists no week from its own on.
+  // It's only refused for its date, its receipts, demand that lists no week from its own on, or a
+  // count outside the agreement.
   spec own_week = (old @terms).week_of(dates.effective)
   claim succeeds
     == ((old self).is_in_order(dates)
@@ -150,7 +166,8 @@ pub fn Book.issue(edit self, dates: Dates, fresh: [Quantity?], receipts: [Receip
       and (own_week >= @terms.weeks - 1
         or any week, listed in fresh { week >= own_week and listed is not none })
       and (old @ledger).accepts(receipts, (old self).earliest_delivery(dates), dates.effective)
-      and (old @ledger).total_with(receipts) >= 0)
+      and (old @ledger).total_with(receipts) >= 0
+      and (counted is none or 0 <= own_week < @terms.weeks))
 
   // The release that stands has this date, these receipts and this demand, and the best schedule.
   claim if succeeds {
@@ -160,6 +177,16 @@ pub fn Book.issue(edit self, dates: Dates, fresh: [Quantity?], receipts: [Receip
       and last.received == (old @ledger).total_with(receipts)
       and has_demand(last, old @releases, fresh)
       and is_best(@terms, old @releases, last)
+  }
+
+  // The count in force includes just the receipts dated before its week, whenever they were
+  // entered.
+  claim if succeeds {
+    @releases.last() is some(last)
+      and has_count(last, old @releases, counted)
+      and if last.count is some(count) {
+        count.received_before == promises.received_before(@terms, @ledger, count.week)
+      }
   }
 
   // Once a schedule has stood into a later week, no date gets around what's permitted today.
@@ -195,7 +222,8 @@ pub fn Book.issue(edit self, dates: Dates, fresh: [Quantity?], receipts: [Receip
   if total < 0 { fail ledger.Problem.negative_total }
   received = Received.of(total) else panic("a billion receipts don't fit in memory")
   demand = @updated_demand(fresh, now)
-  packs = supply.best_schedule(@terms, @allowances(now), Outlook { demand, received })
+  count = @count_in_force(counted, now, updated)
+  packs = supply.best_schedule(@terms, @allowances(now), Outlook { demand, received, count })
   next = Release {
     dates,
     week: now,
@@ -205,6 +233,7 @@ pub fn Book.issue(edit self, dates: Dates, fresh: [Quantity?], receipts: [Receip
     demand,
     authorized_weeks: @terms.weeks_before(now + @terms.material_weeks),
     received,
+    count,
   }
 
   if not @would_repeat(next) { @releases.push(next) }
@@ -240,6 +269,7 @@ pub fn Book.agree(edit self, dates: Dates, day: time.Date, quantity: Quantity, r
       and last.packs == before.packs.with_item_at(agreed_week, last.packs[agreed_week])
       and last.demand == before.demand
       and last.received == before.received
+      and last.count == before.count
   }
 
   // It authorizes what was authorized, what's past or frozen, and every week up to the agreed one
@@ -383,4 +413,20 @@ fn Book.updated_demand(self, fresh: [Quantity?], now: Week) -> List<Quantity> {
     fresh[week]
       else if week <= now and @releases.last() is some(last) { last.demand[week] } else { 0 }
   })
+}
+
+// Returns the new count, or else the last one. Its receipts are added up afresh, for any late
+// notes.
+fn Book.count_in_force(self, counted: Quantity?, now: Week, updated: Ledger) -> Count? {
+  (week, parts) = if counted is some(on_hand) {
+    if not @terms.has_week(now) { fail Refusal.count_outside_agreement }
+    (WeekCount(now), on_hand)
+  } else {
+    kept = try @releases.last()?.count
+    (kept.week, kept.parts)
+  }
+
+  received_before = NetReceived.of(updated.total_before(@terms.first_day(week)))
+    else panic("a billion receipts don't fit in memory")
+  Count { week, parts, received_before }
 }

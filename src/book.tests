@@ -210,6 +210,71 @@ test "a short week isn't raised if even its most has already arrived" {
   expect last_packs(book) == [10, 10, 8, 8, 8, 0, 0, 0]
 }
 
+fn last_stock(book: Book) -> List<Int> {
+  last = book.releases[book.releases.size - 1]
+  supply.projected_stock(book.terms, last.packs, last.outlook())
+}
+
+// Of the first week's 100 parts, 70 are on record when a count finds 5.
+fn counted_book() -> Book {
+  var book = sample_book()
+  book.issue(in_week(1, 2), steady(100), [receipt("A", "2026-01-09", 70)], counted: 5)
+  book
+}
+
+test "a count replaces the records, and the backlog stays owed" {
+  expect last_stock(counted_book())[1..] == [35, 35, 15, 5, 5, 5, 5]
+  expect last_packs(counted_book()) == [10, 10, 10, 8, 9, 10, 10, 10]
+}
+
+test "a late note is part of the count only if it's dated before the counted week" {
+  (day, quantity, stock) =
+    each(("2026-01-11", 30, 5), ("2026-01-12", 30, 35), ("2026-01-11", -30, 65))
+  var book = counted_book()
+  book.issue(in_week(2), steady(100), [receipt("B", day, quantity)])
+  expect last_stock(book)[2] == stock
+}
+
+test "restating demand from before a count moves no stock and no quantity" (restated: Quantity) {
+  var book = counted_book(), demand = steady(100)
+  demand[0] = restated
+  book.issue(in_week(1, 3), demand)
+  expect last_stock(book)[1..] == last_stock(counted_book())[1..]
+  expect last_packs(book) == last_packs(counted_book())
+}
+
+test "a count stays in force until another replaces it, which makes a release by itself" {
+  var book = counted_book()
+  book.issue(in_week(1, 2), steady(100), counted: each(none, some(5)))
+  expect book == counted_book()
+  book.issue(in_week(1, 2), steady(100), counted: 6)
+  expect book.releases.size == 3 and last_packs(book) == last_packs(counted_book())
+  book.agree(in_week(2), day_in(2), 100, "mail")
+  book.issue(in_week(9), steady(100))
+  expect book.releases[4].count == Count { week: 1, parts: 6, received_before: 70 }
+}
+
+test "a count has to be in a week of the agreement, but other refusals come first" {
+  var book = Book.new(sample_terms())
+  for dates in [in_week(-1, 6), in_week(8)] {
+    expect book.issue(dates, steady(100), counted: 0) fails :count_outside_agreement
+  }
+
+  returned = receipt("A", "2026-01-05", -1)
+  expect book.issue(in_week(8), steady(100), [returned], counted: 0) fails :negative_total
+  expect book.issue(in_week(-1), steady(100, first: 8), counted: 0) fails :stale_demand
+  for dates in [in_week(0), in_week(7, 6)] { book.issue(dates, steady(100), counted: 0) }
+  expect book.issue(in_week(-1), steady(100), counted: 0) fails :before_last_release(_)
+}
+
+test "a count may write off more than any one week can hold" {
+  var book = Book.new(Terms { ..sample_terms(), pack_size: 1 })
+  receipts = List.filled_by(60, number => receipt("DN-{number}", "2026-01-05", 1_000_000_000))
+  book.issue(in_week(1), steady(100, first: 2), receipts, counted: 0)
+  expect last_packs(book).sum() == 60_000_000_600
+  expect last_stock(book)[1..].all(stock => stock == 0)
+}
+
 type Days = Int where 0 <= it <= 20
 type Slot = Int where 0 <= it < 8
 type Parts = Int where 0 <= it <= 300

@@ -57,6 +57,7 @@ pub fn New.terms(self) -> Terms {
 pub data Issue {
   demand: cli.File,     // a CSV file with the columns date and quantity
   receipts: cli.File?,  // a CSV file with the columns note, date and quantity
+  count: Quantity?,     // parts on hand when the release's week began
   date: time.Date?,     // the release's date, if it isn't today
   dry_run: Bool,        // show the schedule, and save nothing
 }

@@ -39,6 +39,10 @@ pub Problem is Shown {
 
 pub fn Ledger.total(self) -> Int { @deliveries.values().sum(delivery => delivery.quantity) }
 
+pub fn Ledger.total_before(self, day: time.Date) -> Int {
+  @deliveries.values().sum(delivery => if delivery.date < day { delivery.quantity } else { 0 })
+}
+
 // Whether some recorded note, or that of one of these receipts, has this key.
 spec fn Ledger.has_key(self, receipts: [Receipt], key: Text) -> Bool {
   (any note, _ in @deliveries { spelling.key(note) == key })

@@ -47,16 +47,17 @@ fn run(command: Command) -> Text {
 
 fn issue(path: Path, options: Issue) -> Text {
   claim if options.dry_run { io.update never called }
-  claim before Book.issue(_, _, fresh, _) {
+  claim before Book.issue(_, _, fresh, _, _) {
     last inputs.read_demand returned given and fresh == given.by_week
   }
 
   // The book gets the receipts that were read, and only a dry run is dated after today.
-  claim before Book.issue(_, _, _, rows) {
+  claim before Book.issue(_, _, _, rows, _) {
     options.receipts is none or (last inputs.read_receipts returned given and rows == given.rows)
   }
 
-  claim before Book.issue(_, dates, _, _) { options.dry_run or dates.effective <= dates.entered }
+  claim before Book.issue(_, dates, _, _, _) { options.dry_run or dates.effective <= dates.entered }
+  claim before Book.issue(_, _, _, _, counted) { counted == options.count }
   claim if succeeds and not options.dry_run {
     any storage.update returned saved { result.starts_with(report.describe_last(saved)) }
   }
@@ -79,7 +80,7 @@ fn issue(path: Path, options: Issue) -> Text {
   var warning = ""
   if options.dry_run {
     saved_count = current.releases.size
-    current.issue(dates, demand.by_week, receipts.rows)
+    current.issue(dates, demand.by_week, receipts.rows, options.count)
     warning = if current.releases.size == saved_count {
       "Dry run: this would make no new release.\n"
     } else {
@@ -89,7 +90,7 @@ fn issue(path: Path, options: Issue) -> Text {
     refuse_future(dates)
     current = storage.update(path, (edit latest) => {
       if latest.terms != current.terms { fail error.other("the book was replaced during this run") }
-      latest.issue(dates, demand.by_week, receipts.rows)
+      latest.issue(dates, demand.by_week, receipts.rows, options.count)
     })
   }
 

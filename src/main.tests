@@ -415,6 +415,41 @@ test "an old demand file is refused, and not even its receipts are saved" with s
   })
 }
 
+test "a count is from 0 to a billion parts" with scenarios {
+  in_second_week(() => {
+    issue = "issue book --demand steady --count"
+    saved = read_file("book")
+    for wrong in ["-1", "1000000001", "1.5", "1,000", "many", "''", ""] {
+      expect run_command("{issue} {wrong}").exit_code == 2
+    }
+
+    expect read_file("book") == saved
+    for right in [0, 7, 1_000_000_000] { _ = output_of("{issue} {right}") }
+  })
+}
+
+test "a count outside the agreement is refused, and not even its receipts are saved"
+    with scenarios {
+  in_second_week(() => {
+    move_clock(47 * 24h)
+    saved = read_file("book")
+    expect run_command(
+      "issue book --demand low --receipts receipts --count 5{each("", " --dry-run")}"
+    ) == refused("a count has to be in a week of the agreement")
+    expect read_file("book") == saved
+  })
+}
+
+test "a book whose count is outside the agreement is damaged" with scenarios {
+  in_second_week(() => {
+    _ = output_of("issue book --demand steady --count 5")
+    saved = read_file("book") else panic("the book was saved")
+    counted_week = "\"week\": 1,\n        \"parts\""
+    write_file("book", saved.replace(counted_week, counted_week.replace("1", "9")))
+    expect run_command("show book").stderr.starts_with("calloff: the book is damaged")
+  })
+}
+
 test "six weeks with an old file, a Friday file and two agreements" with scenarios {
   with_tool(() => {
     expect output_of(
@@ -601,7 +636,7 @@ test "six weeks with an old file, a Friday file and two agreements" with scenari
 // Writes the files that the request needs, and returns its command line.
 fn command_for(request: Request) -> Text {
   match request {
-    :issue(day, demand, receipts) => {
+    :issue(day, demand, receipts, options) => {
       // The row from last year keeps the file from being empty. Each week is split over two days.
       var rows = "date,quantity\n2025-01-01,0\n", notes = "note,date,quantity\n"
       for week, listed in demand {
@@ -615,7 +650,9 @@ fn command_for(request: Request) -> Text {
 
       write_file("demand", rows)
       write_file("receipts", notes)
-      "issue book --demand demand --receipts receipts --date {date_of(day)}"
+      var command = "issue book --demand demand --receipts receipts --date {date_of(day)}"
+      if options.count is some(parts) { command.add(" --count {parts}") }
+      command
     }
     :agree(day, about_day, parts) => "agree book --week {date_of(about_day)} --quantity {parts} --reference mail --date {date_of(day)}"
   }
@@ -660,7 +697,7 @@ test "the commands agree with the model, and each release is shown again as it w
     final = play(setup, steps, (request, is_accepted, expected) => {
       saved = read_file("book")
       command = command_for(request)
-      finished = if request is :issue(_, _, _) {
+      finished = if request is :issue(_, _, _, _) {
         run_after_dry_run(command)
       } else {
         run_command(command)

@@ -10,15 +10,21 @@ const ample = 200  // More packs than any generated demand needs.
 
 // Every day is counted from the start of the agreement.
 pub type Request =
-  | issue(day: Int, demand: List<Quantity?>, receipts: List<Receipt>)
+  | issue(day: Int, demand: List<Quantity?>, receipts: List<Receipt>, options: Options)
   | agree(day: Int, about_day: Int, parts: Quantity)
+
+pub data Options { count: Quantity? = none }
+
+data Counted { week: Int, parts: Int }
 
 data Issued {
   day: Int,
   packs: List<Int>,
   demand: List<Int>,
   received: Int,
-  horizon: Int,  // Material is authorized for the weeks before this one.
+  counted: Counted?,
+  received_since: Int,  // From the first day of the counted week on, or else all.
+  horizon: Int,         // Material is authorized for the weeks before this one.
   agreed_week: Int?,
 }
 
@@ -31,11 +37,12 @@ fn Issued.week(self) -> Int { @day.floor_div(7) }
 // Returns false, and changes nothing, if the request has to be refused.
 pub fn Model.apply(edit self, request: Request) -> Bool {
   next = match request {
-    :issue(day, listed, receipts) => {
+    :issue(day, listed, receipts, options) => {
       if not (@accepts_day(day) and @accepts_receipts(day, receipts)) { return false }
       if is_stale(day, listed) { return false }
+      if options.count is not none and not (0 <= day < 7 * weeks) { return false }
       for receipt in receipts { @receipts.push_unique(receipt) }
-      @planned(day, listed)
+      @planned(day, listed, options)
     }
     :agree(day, about_day, parts) => {
       week = about_day.floor_div(7)
@@ -99,21 +106,29 @@ fn Model.permits(self, now: Int, week: Int, packs: Int) -> Bool {
 
 // Starts from the most that's permitted, and takes packs away, earliest first, while no week gets
 // shorter.
-fn Model.planned(self, day: Int, listed: [Quantity?]) -> Issued {
+fn Model.planned(self, day: Int, listed: [Quantity?], options: Options) -> Issued {
   now = day.floor_div(7)
+  counted = options.count.map(parts => Counted { week: now, parts }) else @issued.last()?.counted
+  uncounted = @receipts.filter(
+    receipt => not (counted is some(count) and receipt.date < date_of(7 * count.week))
+  )
   var next = Issued {
     day,
     packs: List.filled(weeks, 0),
     demand: List.filled(weeks, 0),
     received: @receipts.sum(receipt => receipt.quantity),
+    counted,
+    received_since: uncounted.sum(receipt => receipt.quantity),
     horizon: now + @terms.material_weeks,
     agreed_week: none,
   }
 
+  // A count may find that none of the earlier receipts is left.
+  enough = ample + (next.received - next.received_since).abs()
   for week in 0..weeks {
     if 7 * week <= day and @issued.last() is some(last) { next.demand[week] = last.demand[week] }
     if listed[week] is some(parts) { next.demand[week] = parts }
-    for packs in 0..=max(ample, 2 * (@issued.get(@opening(now))?.packs.get(week) else 0)) {
+    for packs in 0..=max(enough, 2 * (@issued.get(@opening(now))?.packs.get(week) else 0)) {
       if @permits(now, week, packs) { next.packs[week] = packs }
     }
   }
@@ -142,7 +157,7 @@ fn Model.with_early_parts_placed(self, leanest: Issued) -> Issued {
   now = leanest.week()
   var placed = copy leanest
   for week in 0..weeks {
-    while @parts_before(placed, week + 1) < placed.demand[..week + 1].sum() - @terms.opening_stock {
+    while @stock(placed, week) < @surplus(placed, week) {
       var moved = copy placed
       all = List.filled_by(weeks, each => each)
       into =
@@ -167,15 +182,22 @@ fn Model.owed_before(self, release: Issued, week: Int) -> Int {
   max(@parts_before(release, week) - release.received, 0)
 }
 
+// What has arrived beyond all that's called off through this week.
+fn Model.surplus(self, release: Issued, week: Int) -> Int {
+  max(release.received - @parts_before(release, week + 1), 0)
+}
+
 fn Model.to_deliver(self, release: Issued, week: Int) -> Int {
   @owed_before(release, week + 1) - @owed_before(release, week)
 }
 
 fn Model.stock(self, release: Issued, week: Int) -> Int {
-  @terms.opening_stock
-    + release.received
-    + @owed_before(release, week + 1)
-    - release.demand[..week + 1].sum()
+  owed = @owed_before(release, week + 1)
+  if release.counted is some(count) and week >= count.week {
+    return count.parts + release.received_since + owed - release.demand[count.week..week + 1].sum()
+  }
+
+  @terms.opening_stock + release.received + owed - release.demand[..week + 1].sum()
 }
 
 // Drops the layout, which the report's own tests cover, and keeps every word and figure.
@@ -216,7 +238,7 @@ pub fn Model.report(self, at: Int) -> List<Text> {
 pub fn Model.output(self, request: Request) -> List<Text> {
   at = @issued.size - 1
   var lines = @report(at)
-  :issue(day, listed, _) = request else return lines
+  :issue(day, listed, _, _) = request else return lines
   for week, kept in @issued[at].demand {
     if 7 * week <= day < 7 * week + 7 and listed[week] is none and kept > 0 {
       what = "{parts(kept)} in the week of {date_of(7 * week)}"

@@ -2,6 +2,7 @@
 // planner's code and doesn't trust a release's stored baseline, so that a slip can't hide in both.
 
 import ./book { Release }
+import ./ledger { Ledger }
 import ./supply { is_never_shorter, never_brings_more }
 import ./terms { Packs, Quantity, Terms }
 
@@ -52,6 +53,24 @@ pub spec fn has_demand(next: Release, releases: [Release], listed: [Quantity?]) 
       parts == 0
     }
   }
+}
+
+// The release has the given count, as of its own week. Without one, the last count stays in force.
+pub spec fn has_count(next: Release, releases: [Release], given: Quantity?) -> Bool {
+  if given is some(parts) {
+    next.count is some(count) and count.parts == parts and count.week == next.week
+  } else if releases.last()?.count is some(kept) {
+    next.count is some(count) and count.parts == kept.parts and count.week == kept.week
+  } else {
+    next.count is none
+  }
+}
+
+// The parts of every delivery that's dated before this week's first day.
+pub spec fn received_before(terms: Terms, ledger: Ledger, week: Int) -> Int {
+  first_day = terms.start.day_number() + 7 * week
+  ledger.deliveries.values()
+    .sum(each => if each.date.day_number() < first_day { each.quantity } else { 0 })
 }
 
 // The supplier may buy material for every week that's past or frozen on the release's date.

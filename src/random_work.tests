@@ -5,7 +5,7 @@ import ./book { Book }
 import ./export
 import ./helpers { in_week, sample_terms }
 import ./ledger { Receipt }
-import ./model { Model, Request, date_of, plain_lines, weeks }
+import ./model { Model, Options, Request, date_of, plain_lines, weeks }
 import ./report
 import ./terms { Money, Quantity, Terms }
 
@@ -29,10 +29,13 @@ pub data Setup {
   first_day: FirstDay,
 }
 
+data Given { count: Parts? = none }
+
 pub type Step =
   | wait(days: Slot)
   | skip(whole_weeks: Few)
-  | issue(demand: [Parts?; 8], delivered: Delivered)
+  | issue(demand: [Parts?; 8], delivered: Delivered, given: Given)
+  | issue_with_late_note(demand: [Parts?; 8], delivered: Delivered, days_late: Parts)
   | issue_with_all_receipts(demand: [Parts?; 8], delivered: Delivered)
   | odd_issue(demand: [Parts?; 8], oddity: Oddity, by: Slot)
   | agree(week: Slot, packs: Parts)
@@ -71,19 +74,31 @@ pub fn play(setup: Setup, steps: [Step], check: fn(Request, Bool, Model)) -> Mod
         day += 7 * whole_weeks
         continue
       }
-      :issue(demand, quantity) => :issue(day, listed(demand), [Receipt { ..fresh, quantity }])
+      :issue(demand, quantity, given) =>
+        :issue(day, listed(demand), [Receipt { ..fresh, quantity }], given.options())
+      :issue_with_late_note(demand, quantity, days_late) => {
+        late = Receipt { ..fresh, quantity, date: date_of(day - days_late) }
+        :issue(day, listed(demand), [late], Options {})
+      }
       :issue_with_all_receipts(demand, quantity) =>
-        :issue(day, listed(demand), [Receipt { ..fresh, quantity }] + model.receipts)
+        :issue(day, listed(demand), [Receipt { ..fresh, quantity }] + model.receipts, Options {})
       :odd_issue(demand, oddity, by) => {
         known = model.receipts.get(by) else model.receipts.last() else fresh
-        :issue(if oddity is :backdated { day - by } else { day }, listed(demand), match oddity {
+        receipts: List<Receipt> = match oddity {
           :backdated => []
           :note_twice => [known, fresh, known]
           :other_quantity => [fresh, Receipt { ..known, quantity: by }]
           :other_date => [Receipt { ..known, date: date_of(day) }]
           :old_receipt => [Receipt { ..fresh, date: date_of(-by) }]
           :future_receipt => [Receipt { ..fresh, date: date_of(day + by) }]
-        })
+        }
+
+        :issue(
+          if oddity is :backdated { day - by } else { day },
+          listed(demand),
+          receipts,
+          Options {},
+        )
       }
       :agree(week, packs) => :agree(day, 7 * week + number % 7, packs * (setup.pack + 1))
       :odd_agreement(days_back, week, parts) => :agree(day - days_back, 7 * week, parts)
@@ -98,15 +113,18 @@ pub fn play(setup: Setup, steps: [Step], check: fn(Request, Bool, Model)) -> Mod
   model
 }
 
-fn listed(demand: [Parts?]) -> List<Quantity?> {
-  demand.map(each => if each is some(parts) { some(Quantity(parts)) } else { none })
-}
+fn listed(demand: [Parts?]) -> List<Quantity?> { demand.map(as_quantity) }
+
+fn Given.options(self) -> Options { Options { count: as_quantity(@count) } }
+
+fn as_quantity(given: Parts?) -> Quantity? { given.map(parts => Quantity(parts)) }
 
 // Returns false if the request is refused.
 fn carry_out(edit real: Book, request: Request) -> Bool {
   {
     match request {
-      :issue(day, demand, receipts) => real.issue(in_week(0, day), demand, receipts)
+      :issue(day, demand, receipts, options) =>
+        real.issue(in_week(0, day), demand, receipts, options.count)
       :agree(day, about_day, parts) =>
         real.agree(in_week(0, day), date_of(about_day), parts, "mail")
     }
@@ -146,5 +164,22 @@ test "it also agrees after a large early delivery" (
 ) {
   set_time_limit(120s)
   movable = Setup { ..setup, frozen: setup.frozen / 2, flexible: 3, percent: 50, first_day: 0 }
-  compare_with_model(movable, [:issue([some(8); 8], 0), :issue(demand, early)])
+  compare_with_model(movable, [:issue([some(8); 8], 0, Given {}), :issue(demand, early, Given {})])
+}
+
+// Nor does it often have a count, and then a late note while there are weeks left to plan.
+test "it also agrees when a note comes late, with any count in force" (
+  setup: Setup,
+  demand: [Parts?; 8],
+  delivered: [Delivered; 3],
+  given: Given,
+  days_late: Slot,
+) {
+  set_time_limit(120s)
+  compare_with_model(Setup { ..setup, first_day: 3 }, [
+    :issue([some(8); 8], delivered[0], Given {}),
+    :skip(1),
+    :issue([some(8); 8], delivered[1], given),
+    :issue_with_late_note(demand, delivered[2], days_late),
+  ])
 }

@@ -1,12 +1,16 @@
 // Sets a schedule against receipts and demand: what's still owed, and where the factory runs short.
 
 import ./planner { Allowance, is_allowed }
-import ./terms { PackSize, Packs, Quantity, Received, Terms, WeekCount, max_packs, max_weeks }
+import ./terms { NetReceived, PackSize, Packs, Quantity, Received, Terms, WeekCount, max_weeks }
 
 pub type Balance = backlog(Int) | level | surplus(Int)
 
+// The parts that were on hand when a week began. They include the receipts dated before that week.
+// Each release has its own total of those, since a late note mustn't change an earlier release.
+pub data Count { week: WeekCount, parts: Quantity, received_before: NetReceived }
+
 // All that decides the factory's stock, apart from the terms and the schedule.
-pub data Outlook { demand: List<Quantity>, received: Received }
+pub data Outlook { demand: List<Quantity>, received: Received, count: Count? = none }
 
 // Returns the parts that are called off in the first `weeks` weeks.
 pub fn called_off(terms: Terms, packs: [Packs], weeks: WeekCount) -> Int {
@@ -66,7 +70,12 @@ pub spec fn stock_after(terms: Terms, packs: [Packs], outlook: Outlook, week: In
   require 0 <= week < packs.size and week < outlook.demand.size
 
   to_deliver = max(packs[..week + 1].sum() * terms.pack_size - outlook.received, 0)
-  terms.opening_stock + outlook.received + to_deliver - outlook.demand[..week + 1].sum()
+  if outlook.count is some(count) and count.week <= week {
+    received_since = outlook.received - count.received_before
+    count.parts + received_since + to_deliver - outlook.demand[count.week..week + 1].sum()
+  } else {
+    terms.opening_stock + outlook.received + to_deliver - outlook.demand[..week + 1].sum()
+  }
 }
 
 pub fn projected_stock(terms: Terms, packs: [Packs], outlook: Outlook) -> List<Int> {
@@ -84,7 +93,11 @@ pub fn projected_stock(terms: Terms, packs: [Packs], outlook: Outlook) -> List<I
 fn needed_parts(terms: Terms, outlook: Outlook, week: Size) -> Int {
   require week < outlook.demand.size <= max_weeks
 
-  outlook.demand[..week + 1].sum() - terms.opening_stock
+  if outlook.count is some(count) and count.week <= week {
+    count.received_before + outlook.demand[count.week..week + 1].sum() - count.parts
+  } else {
+    outlook.demand[..week + 1].sum() - terms.opening_stock
+  }
 }
 
 // Wherever `packs` leaves the factory short, `other` leaves it at least as short.
@@ -131,8 +144,7 @@ pub fn best_schedule(terms: Terms, allowances: [Allowance], outlook: Outlook) ->
 }
 
 // Returns how many packs have to be called off from the start, to have this many parts.
-fn needed_packs(parts: Int, pack_size: PackSize, received: Received) -> Packs {
-  require parts <= max_packs
+fn needed_packs(parts: Int, pack_size: PackSize, received: Received) -> Int {
   claim max(result * pack_size, received) >= parts
   claim result <= received / pack_size or (parts > received and (result - 1) * pack_size < parts)
 

@@ -6,10 +6,12 @@ import time
 pub const max_weeks = 53
 pub const max_quantity = 1_000_000_000
 pub const max_packs = max_weeks * max_quantity  // A year's demand can fall due in one week.
+const max_received = max_quantity * max_quantity
 
 pub type Quantity = Int where 0 <= it <= max_quantity
 pub type Packs = Int where 0 <= it <= max_packs
-pub type Received = Int where 0 <= it <= max_quantity * max_quantity
+pub type Received = Int where 0 <= it <= max_received
+pub type NetReceived = Int where -max_received <= it <= max_received  // Returns count against it.
 pub type PackSize = Int where 1 <= it <= 1_000_000
 pub type Percent = Int where 0 <= it <= 100
 pub type WeekCount = Int where 0 <= it <= max_weeks
