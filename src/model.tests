@@ -231,7 +231,7 @@ pub fn Model.report(self, at: Int) -> List<Text> {
 
   lines.append(@table(at))
   lines.push("Due before this week: {due}. Received: {release.received}. {balance}")
-  lines + @shortages(release) + @costs(at)
+  lines + @shortages(release) + @count(release) + @costs(at)
 }
 
 // What the command prints for a request that has just been applied.
@@ -289,6 +289,15 @@ fn Model.shortages(self, release: Issued) -> List<Text> {
     },
   )
   lines
+}
+
+fn Model.count(self, release: Issued) -> List<Text> {
+  count = release.counted else return []
+  var records = @terms.opening_stock + release.received - release.received_since
+  for week in 0..count.week { records -= release.demand[week] }
+  difference = "{if count.parts > records { "+" } else { "" }}{count.parts - records}"
+  day = date_of(7 * count.week)
+  ["Count of {day}: {count.parts}. By the records: {records}. Difference: {difference}."]
 }
 
 // Goes through the parts one at a time, so that each is counted under one heading at most.

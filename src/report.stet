@@ -28,12 +28,15 @@ pub fn describe_release(book: Book, at: Size) -> Text {
   claim result.bytes.contains(
     statements.balance(book.terms, book.releases[at])
       + statements.shortages(book.terms, book.releases[at])
+      + statements.count(book.terms, book.releases[at])
   )
 
   release = book.releases[at]
   rows = schedule_table(book.terms, release, book.releases.get(at - 1))
   top = heading(book, at) + "\n" + if rows.is_empty() { "" } else { rows + "\n" }
-  account = balance_lines(book.terms, release) + shortage_lines(book.terms, release)
+  account = balance_lines(book.terms, release)
+    + shortage_lines(book.terms, release)
+    + count_line(book.terms, release)
   top + account + "\n" + liability_lines(book, at)
 }
 
@@ -41,7 +44,9 @@ pub fn describe_last(book: Book) -> Text {
   require not book.releases.is_empty()
   spec last = book.releases[book.releases.size - 1]
   claim result.bytes.contains(
-    statements.balance(book.terms, last) + statements.shortages(book.terms, last)
+    statements.balance(book.terms, last)
+      + statements.shortages(book.terms, last)
+      + statements.count(book.terms, last)
   )
 
   describe_release(book, book.releases.size - 1)
@@ -96,6 +101,14 @@ pub fn describe_history(book: Book) -> Text {
 
 fn remarks(terms: Terms, release: Release, previous: read Release?) -> Text {
   var said = List<Text>()
+
+  // A late note changes a count's receipts, which doesn't make it a new count.
+  if release.count is some(count)
+      and not (previous?.count is some(kept)
+        and (kept.week, kept.parts) == (count.week, count.parts)) {
+    said.push("counted {count.parts.with_commas()}")
+  }
+
   if release.agreement is some(agreement) and previous is some(before) {
     week = agreement.week
     was = (before.packs[week] * terms.pack_size).with_commas()
@@ -202,6 +215,15 @@ fn shortage_lines(terms: Terms, release: Release) -> Text {
     // An agreement isn't planned around, so other weeks may have room left.
     "Shortages, which the next schedule may reduce:\n{lines}"
   }
+}
+
+fn count_line(terms: Terms, release: Release) -> Text {
+  claim result == statements.count(terms, release)
+
+  count = release.count else return ""
+  records = terms.opening_stock + count.received_before - release.demand[..count.week].sum()
+  difference = if count.parts == records { "0" } else { signed(count.parts - records) }
+  "Count of {terms.first_day(count.week)}: {count.parts.with_commas()}. By the records: {records.with_commas()}. Difference: {difference}.\n"
 }
 
 fn liability_lines(book: Book, at: Size) -> Text {

@@ -66,6 +66,35 @@ test "a shortage that an agreement leaves isn't called unavoidable" {
   expect describe_release(book, 0).contains("No backlog or surplus.\nNo shortages")
 }
 
+test "a count is set against the records, which ignore earlier counts" {
+  (used, counted, figures) = each(
+    (100, 0, "0. By the records: 0. Difference: 0."),
+    (60, 15, "15. By the records: 40. Difference: -25."),
+    (2100, 1500, "1,500. By the records: -2,000. Difference: +3,500."),
+  )
+  var book = sample_book(), demand = steady(100)
+  demand[0] = used
+  book.issue(in_week(0), demand, counted: 77)
+  book.issue(in_week(1, 3), demand, [receipt("A", "2026-01-11", 100)], counted)
+  expect describe_last(book).contains("\nCount of 2026-01-12: {figures}\n\nMaterial")
+}
+
+test "history remarks on a count only if its figure or its week has changed" {
+  var book = Book.new(sample_terms())
+  book.issue(in_week(0), steady(100), counted: 1500)
+  book.issue(in_week(0, 1), steady(100), counted: 1500)
+  book.issue(in_week(1), steady(100), counted: 1500)
+  book.issue(in_week(1), steady(100), [receipt("late", "2026-01-09", 100)])
+  book.issue(in_week(1), steady(100), counted: 0)
+  expect all_remarks(book) == ["counted 1,500", "", "counted 1,500", "", "counted 0"]
+}
+
+fn all_remarks(book: Book) -> List<Text> {
+  List.filled_by(book.releases.size, at => {
+    remarks(book.terms, book.releases[at], book.releases.get(at - 1))
+  })
+}
+
 test "any terms and any demand can be described" (
   terms: Terms,
   first: [Quantity?; 53],

@@ -53,3 +53,19 @@ pub spec fn shortages(terms: Terms, release: Release) -> [u8] {
     "Shortages, which the next schedule may reduce:\n".bytes + lines
   }
 }
+
+// The count in force, against what the release's records would give if nothing had been counted.
+pub spec fn count(terms: Terms, release: Release) -> [u8] {
+  counted = release.count else return ""
+  used = release.demand.first_items(counted.week).sum()
+  records = terms.opening_stock + counted.received_before - used
+  sign = if counted.parts > records { "+" } else { "" }
+  "Count of {terms.first_day(counted.week)}: ".bytes
+    + decimal_with_commas(counted.parts)
+    + ". By the records: "
+    + decimal_with_commas(records)
+    + ". Difference: "
+    + sign
+    + decimal_with_commas(counted.parts - records)
+    + ".\n"
+}
