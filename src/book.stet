@@ -26,10 +26,11 @@ pub data Release {
   authorized_weeks: WeekCount,  // The supplier may buy material for this many weeks from the start.
   received: Received,           // Since the agreement began.
   count: Count? = none,         // The latest count, which may be from an earlier week.
+  safety_stock: Quantity = 0,
 }
 
 pub fn Release.outlook(self) -> Outlook {
-  Outlook { demand: @demand, received: @received, count: @count }
+  Outlook { demand: @demand, received: @received, count: @count, safety_stock: @safety_stock }
 }
 
 // The claims are also tested whenever a book is read. They don't use the zones or the allowances,
@@ -126,13 +127,15 @@ pub spec fn Book.extends(self, earlier: Book) -> Bool {
 pub fn Book.new(terms: Terms) -> Book { Book { terms, releases: [], ledger: Ledger {} } }
 
 // Releases the next schedule. `fresh` has the demand for each week that the factory listed.
-// `counted` is what was on hand when the release's week began.
+// `counted` is what was on hand when the release's week began. Without that, or without `safety`,
+// the last one stays in force.
 pub fn Book.issue(
   edit self,
   dates: Dates,
   fresh: [Quantity?],
   receipts: [Receipt] = [],
   counted: Quantity? = none,
+  safety: Quantity? = none,
 ) {
   require fresh.size == @terms.weeks
   claim @terms == old @terms and @releases.starts_with(old @releases)
@@ -169,13 +172,15 @@ pub fn Book.issue(
       and (old @ledger).total_with(receipts) >= 0
       and (counted is none or 0 <= own_week < @terms.weeks))
 
-  // The release that stands has this date, these receipts and this demand, and the best schedule.
+  // The release that stands has this date, these receipts, this demand and this safety stock, and
+  // the best schedule.
   claim if succeeds {
     @releases.last() is some(last)
       and last.dates.effective == dates.effective
       and last.agreement is none
       and last.received == (old @ledger).total_with(receipts)
       and has_demand(last, old @releases, fresh)
+      and last.safety_stock == (safety else (old @releases).last()?.safety_stock else 0)
       and is_best(@terms, old @releases, last)
   }
 
@@ -223,7 +228,9 @@ pub fn Book.issue(
   received = Received.of(total) else panic("a billion receipts don't fit in memory")
   demand = @updated_demand(fresh, now)
   count = @count_in_force(counted, now, updated)
-  packs = supply.best_schedule(@terms, @allowances(now), Outlook { demand, received, count })
+  safety_stock = safety else @releases.last()?.safety_stock else 0
+  outlook = Outlook { demand, received, count, safety_stock }
+  packs = supply.best_schedule(@terms, @allowances(now), outlook)
   next = Release {
     dates,
     week: now,
@@ -234,6 +241,7 @@ pub fn Book.issue(
     authorized_weeks: @terms.weeks_before(now + @terms.material_weeks),
     received,
     count,
+    safety_stock,
   }
 
   if not @would_repeat(next) { @releases.push(next) }
@@ -270,6 +278,7 @@ pub fn Book.agree(edit self, dates: Dates, day: time.Date, quantity: Quantity, r
       and last.demand == before.demand
       and last.received == before.received
       and last.count == before.count
+      and last.safety_stock == before.safety_stock
   }
 
   // It authorizes what was authorized, what's past or frozen, and every week up to the agreed one

@@ -275,6 +275,34 @@ test "a count may write off more than any one week can hold" {
   expect last_stock(book)[1..].all(stock => stock == 0)
 }
 
+test "a safety stock is bought at once, and run down as demand ends" {
+  var book = Book.new(sample_terms())
+  book.issue(in_week(0), [100, 100, 100, 100, 20, 10, 0, 0], safety: 45)
+  expect last_packs(book) == [15, 10, 10, 8, 0, 0, 0, 0]
+  expect last_stock(book) == [50, 50, 50, 30, 10, 0, 0, 0]
+}
+
+test "frozen weeks and the percentage bind a safety stock, however often it's raised" {
+  var book = sample_book()
+  for safety in [100, 1_000_000_000] {
+    book.issue(in_week(0), steady(100), safety: safety)
+    expect last_packs(book)[..5] == [10, 10, 12, 12, 12] and last_packs(book).sum() == 80
+  }
+}
+
+test "a safety stock stays in force until it's changed, which makes a release by itself" {
+  var book = Book.new(sample_terms())
+  book.issue(in_week(0), steady(100), safety: 45)
+  book.issue(in_week(0), steady(100), safety: each(none, some(45)))
+  expect book.releases.size == 1
+  book.issue(in_week(0), steady(100), safety: 46)
+  expect last_packs(book) == book.releases[0].packs
+  book.agree(in_week(1), day_in(1), 100, "mail")
+  book.issue(in_week(2), steady(100))
+  book.issue(in_week(2), steady(100), safety: 0)
+  expect book.releases.map(release => release.safety_stock) == [45, 46, 46, 46, 0]
+}
+
 type Days = Int where 0 <= it <= 20
 type Slot = Int where 0 <= it < 8
 type Parts = Int where 0 <= it <= 300

@@ -58,6 +58,7 @@ pub data Issue {
   demand: cli.File,     // a CSV file with the columns date and quantity
   receipts: cli.File?,  // a CSV file with the columns note, date and quantity
   count: Quantity?,     // parts on hand when the release's week began
+  safety: Quantity?,    // parts to have left at the end of each week, until it's given again
   date: time.Date?,     // the release's date, if it isn't today
   dry_run: Bool,        // show the schedule, and save nothing
 }

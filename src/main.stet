@@ -47,17 +47,23 @@ fn run(command: Command) -> Text {
 
 fn issue(path: Path, options: Issue) -> Text {
   claim if options.dry_run { io.update never called }
-  claim before Book.issue(_, _, fresh, _, _) {
+  claim before Book.issue(_, _, fresh, _, _, _) {
     last inputs.read_demand returned given and fresh == given.by_week
   }
 
   // The book gets the receipts that were read, and only a dry run is dated after today.
-  claim before Book.issue(_, _, _, rows, _) {
+  claim before Book.issue(_, _, _, rows, _, _) {
     options.receipts is none or (last inputs.read_receipts returned given and rows == given.rows)
   }
 
-  claim before Book.issue(_, dates, _, _, _) { options.dry_run or dates.effective <= dates.entered }
-  claim before Book.issue(_, _, _, _, counted) { counted == options.count }
+  claim before Book.issue(_, dates, _, _, _, _) {
+    options.dry_run or dates.effective <= dates.entered
+  }
+
+  claim before Book.issue(_, _, _, _, counted, safety) {
+    counted == options.count and safety == options.safety
+  }
+
   claim if succeeds and not options.dry_run {
     any storage.update returned saved { result.starts_with(report.describe_last(saved)) }
   }
@@ -80,7 +86,7 @@ fn issue(path: Path, options: Issue) -> Text {
   var warning = ""
   if options.dry_run {
     saved_count = current.releases.size
-    current.issue(dates, demand.by_week, receipts.rows, options.count)
+    current.issue(dates, demand.by_week, receipts.rows, options.count, options.safety)
     warning = if current.releases.size == saved_count {
       "Dry run: this would make no new release.\n"
     } else {
@@ -90,7 +96,7 @@ fn issue(path: Path, options: Issue) -> Text {
     refuse_future(dates)
     current = storage.update(path, (edit latest) => {
       if latest.terms != current.terms { fail error.other("the book was replaced during this run") }
-      latest.issue(dates, demand.by_week, receipts.rows, options.count)
+      latest.issue(dates, demand.by_week, receipts.rows, options.count, options.safety)
     })
   }
 

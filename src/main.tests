@@ -415,9 +415,9 @@ test "an old demand file is refused, and not even its receipts are saved" with s
   })
 }
 
-test "a count is from 0 to a billion parts" with scenarios {
+test "a count or a safety stock is from 0 to a billion parts" with scenarios {
   in_second_week(() => {
-    issue = "issue book --demand steady --count"
+    issue = "issue book --demand steady {each("--count", "--safety")}"
     saved = read_file("book")
     for wrong in ["-1", "1000000001", "1.5", "1,000", "many", "''", ""] {
       expect run_command("{issue} {wrong}").exit_code == 2
@@ -652,6 +652,7 @@ fn command_for(request: Request) -> Text {
       write_file("receipts", notes)
       var command = "issue book --demand demand --receipts receipts --date {date_of(day)}"
       if options.count is some(parts) { command.add(" --count {parts}") }
+      if options.safety is some(parts) { command.add(" --safety {parts}") }
       command
     }
     :agree(day, about_day, parts) => "agree book --week {date_of(about_day)} --quantity {parts} --reference mail --date {date_of(day)}"

@@ -13,7 +13,7 @@ pub type Request =
   | issue(day: Int, demand: List<Quantity?>, receipts: List<Receipt>, options: Options)
   | agree(day: Int, about_day: Int, parts: Quantity)
 
-pub data Options { count: Quantity? = none }
+pub data Options { count: Quantity? = none, safety: Quantity? = none }
 
 data Counted { week: Int, parts: Int }
 
@@ -22,6 +22,7 @@ data Issued {
   packs: List<Int>,
   demand: List<Int>,
   received: Int,
+  safety: Int,
   counted: Counted?,
   received_since: Int,  // From the first day of the counted week on, or else all.
   horizon: Int,         // Material is authorized for the weeks before this one.
@@ -33,6 +34,10 @@ pub data Model { terms: Terms, issued: List<Issued> = [], receipts: List<Receipt
 pub fn date_of(day: Int) -> time.Date { in_week(0, day).effective }
 
 fn Issued.week(self) -> Int { @day.floor_div(7) }
+
+fn Issued.target(self, week: Int) -> Int {
+  min(@safety, @demand.last_items(weeks - 1 - week).sum())
+}
 
 // Returns false, and changes nothing, if the request has to be refused.
 pub fn Model.apply(edit self, request: Request) -> Bool {
@@ -105,7 +110,7 @@ fn Model.permits(self, now: Int, week: Int, packs: Int) -> Bool {
 }
 
 // Starts from the most that's permitted, and takes packs away, earliest first, while no week gets
-// shorter.
+// further below its target.
 fn Model.planned(self, day: Int, listed: [Quantity?], options: Options) -> Issued {
   now = day.floor_div(7)
   counted = options.count.map(parts => Counted { week: now, parts }) else @issued.last()?.counted
@@ -117,6 +122,7 @@ fn Model.planned(self, day: Int, listed: [Quantity?], options: Options) -> Issue
     packs: List.filled(weeks, 0),
     demand: List.filled(weeks, 0),
     received: @receipts.sum(receipt => receipt.quantity),
+    safety: options.safety else @issued.last()?.safety else 0,
     counted,
     received_since: uncounted.sum(receipt => receipt.quantity),
     horizon: now + @terms.material_weeks,
@@ -148,7 +154,7 @@ fn Model.planned(self, day: Int, listed: [Quantity?], options: Options) -> Issue
 }
 
 fn Model.shortfalls(self, release: Issued) -> List<Int> {
-  List.filled_by(weeks, week => max(-@stock(release, week), 0))
+  List.filled_by(weeks, week => max(release.target(week) - @stock(release, week), 0))
 }
 
 // Calls off the parts that came early in the weeks that use them, a pack at a time, for as long as
@@ -157,7 +163,7 @@ fn Model.with_early_parts_placed(self, leanest: Issued) -> Issued {
   now = leanest.week()
   var placed = copy leanest
   for week in 0..weeks {
-    while @stock(placed, week) < @surplus(placed, week) {
+    while @stock(placed, week) - @surplus(placed, week) < placed.target(week) {
       var moved = copy placed
       all = List.filled_by(weeks, each => each)
       into =

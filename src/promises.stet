@@ -3,7 +3,7 @@
 
 import ./book { Release }
 import ./ledger { Ledger }
-import ./supply { is_never_shorter, never_brings_more }
+import ./supply { is_never_further_below, is_never_shorter, never_brings_more }
 import ./terms { Packs, Quantity, Terms }
 
 // The index of the release that stood when the week began, or else of the first.
@@ -29,14 +29,16 @@ pub spec fn is_permitted(terms: Terms, releases: [Release], now: Int, schedule: 
     and every week in 0..schedule.size { permits(terms, releases, now, week, schedule[week]) }
 }
 
-// The agreement permits the release's schedule. No other that it permits is less short in any week,
-// or has the supplier bring less by any week without being shorter somewhere.
+// The agreement permits the release's schedule. No other that it permits is less short, or less far
+// below target, in any week. None has the supplier bring less by any week without being further
+// below target somewhere.
 pub spec fn is_best(terms: Terms, releases: [Release], next: Release) -> Bool {
   is_permitted(terms, releases, next.week, next.packs) and every other: List<Packs> {
     if is_permitted(terms, releases, next.week, other) {
       is_never_shorter(terms, next.packs, other, next.outlook())
+        and is_never_further_below(terms, next.packs, other, next.outlook())
         and (never_brings_more(terms, next.packs, other, next.received)
-          or not is_never_shorter(terms, other, next.packs, next.outlook()))
+          or not is_never_further_below(terms, other, next.packs, next.outlook()))
     }
   }
 }

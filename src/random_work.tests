@@ -29,7 +29,7 @@ pub data Setup {
   first_day: FirstDay,
 }
 
-data Given { count: Parts? = none }
+data Given { count: Parts? = none, safety: Parts? = none }
 
 pub type Step =
   | wait(days: Slot)
@@ -115,7 +115,9 @@ pub fn play(setup: Setup, steps: [Step], check: fn(Request, Bool, Model)) -> Mod
 
 fn listed(demand: [Parts?]) -> List<Quantity?> { demand.map(as_quantity) }
 
-fn Given.options(self) -> Options { Options { count: as_quantity(@count) } }
+fn Given.options(self) -> Options {
+  Options { count: as_quantity(@count), safety: as_quantity(@safety) }
+}
 
 fn as_quantity(given: Parts?) -> Quantity? { given.map(parts => Quantity(parts)) }
 
@@ -124,7 +126,7 @@ fn carry_out(edit real: Book, request: Request) -> Bool {
   {
     match request {
       :issue(day, demand, receipts, options) =>
-        real.issue(in_week(0, day), demand, receipts, options.count)
+        real.issue(in_week(0, day), demand, receipts, options.count, options.safety)
       :agree(day, about_day, parts) =>
         real.agree(in_week(0, day), date_of(about_day), parts, "mail")
     }
@@ -168,7 +170,7 @@ test "it also agrees after a large early delivery" (
 }
 
 // Nor does it often have a count, and then a late note while there are weeks left to plan.
-test "it also agrees when a note comes late, with any count in force" (
+test "it also agrees when a note comes late, with any count and safety stock" (
   setup: Setup,
   demand: [Parts?; 8],
   delivered: [Delivered; 3],

@@ -9,8 +9,13 @@ pub type Balance = backlog(Int) | level | surplus(Int)
 // Each release has its own total of those, since a late note mustn't change an earlier release.
 pub data Count { week: WeekCount, parts: Quantity, received_before: NetReceived }
 
-// All that decides the factory's stock, apart from the terms and the schedule.
-pub data Outlook { demand: List<Quantity>, received: Received, count: Count? = none }
+// All that decides the factory's stock and its targets, apart from the terms and the schedule.
+pub data Outlook {
+  demand: List<Quantity>,
+  received: Received,
+  count: Count? = none,
+  safety_stock: Quantity = 0,
+}
 
 // Returns the parts that are called off in the first `weeks` weeks.
 pub fn called_off(terms: Terms, packs: [Packs], weeks: WeekCount) -> Int {
@@ -100,6 +105,22 @@ fn needed_parts(terms: Terms, outlook: Outlook, week: Size) -> Int {
   }
 }
 
+// A week's target is the safety stock, or the demand of all the later weeks if that's less.
+pub spec fn target_after(outlook: Outlook, week: Int) -> Int {
+  require 0 <= week < outlook.demand.size
+
+  later_demand = outlook.demand.sum() - outlook.demand[..week + 1].sum()
+  if later_demand < outlook.safety_stock { later_demand } else { outlook.safety_stock }
+}
+
+// Returns the stock that a week should close with. No buffer is bought that nothing will use.
+pub fn target(outlook: Outlook, week: Size) -> Quantity {
+  require week < outlook.demand.size <= max_weeks
+  claim result == target_after(outlook, week)
+
+  min(outlook.safety_stock, outlook.demand[week + 1..].sum())
+}
+
 // Wherever `packs` leaves the factory short, `other` leaves it at least as short.
 pub spec fn is_never_shorter(
   terms: Terms,
@@ -109,6 +130,19 @@ pub spec fn is_never_shorter(
 ) -> Bool {
   packs.size == other.size == outlook.demand.size and every week in 0..packs.size {
     stock_after(terms, packs, outlook, week) >= min(stock_after(terms, other, outlook, week), 0)
+  }
+}
+
+// Wherever `packs` leaves the stock below target, `other` leaves it at least as far below.
+pub spec fn is_never_further_below(
+  terms: Terms,
+  packs: [Packs],
+  other: [Packs],
+  outlook: Outlook,
+) -> Bool {
+  packs.size == other.size == outlook.demand.size and every week in 0..packs.size {
+    stock_after(terms, packs, outlook, week)
+      >= min(stock_after(terms, other, outlook, week), target_after(outlook, week))
   }
 }
 
@@ -129,15 +163,21 @@ pub fn best_schedule(terms: Terms, allowances: [Allowance], outlook: Outlook) ->
     if is_allowed(other, allowances) { is_never_shorter(terms, result, other, outlook) }
   }
 
-  // Nothing is called off too much or too early: to bring less, a schedule has to be shorter.
+  // So is every fall below target.
   claim every other: List<Packs> {
-    if is_allowed(other, allowances) and is_never_shorter(terms, other, result, outlook) {
+    if is_allowed(other, allowances) { is_never_further_below(terms, result, other, outlook) }
+  }
+
+  // Nothing is called off too much or too early: a schedule that brings less is further below.
+  claim every other: List<Packs> {
+    if is_allowed(other, allowances) and is_never_further_below(terms, other, result, outlook) {
       never_brings_more(terms, result, other, outlook.received)
     }
   }
 
   needs = List.filled_by(allowances.size, week => {
-    needed_packs(needed_parts(terms, outlook, week), terms.pack_size, outlook.received)
+    parts = needed_parts(terms, outlook, week) + target(outlook, week)
+    needed_packs(parts, terms.pack_size, outlook.received)
   })
 
   planner.plan_after(allowances, needs, arrived: outlook.received / terms.pack_size)
