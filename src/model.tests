@@ -237,7 +237,7 @@ pub fn Model.report(self, at: Int) -> List<Text> {
 
   lines.append(@table(at))
   lines.push("Due before this week: {due}. Received: {release.received}. {balance}")
-  lines + @shortages(release) + @count(release) + @costs(at)
+  lines + @shortages(release) + @count(release) + @safety(release) + @costs(at)
 }
 
 // What the command prints for a request that has just been applied.
@@ -304,6 +304,18 @@ fn Model.count(self, release: Issued) -> List<Text> {
   difference = "{if count.parts > records { "+" } else { "" }}{count.parts - records}"
   day = date_of(7 * count.week)
   ["Count of {day}: {count.parts}. By the records: {records}. Difference: {difference}."]
+}
+
+fn Model.safety(self, release: Issued) -> List<Text> {
+  if release.safety == 0 { return [] }
+  var lines: List<Text> = ["Safety stock: {release.safety}."]
+  for week, missing in @shortfalls(release) {
+    if release.day < 7 * week + 7 and 0 < missing <= release.target(week) {
+      lines.push("{missing} below target at the end of the week of {date_of(7 * week)}")
+    }
+  }
+
+  lines
 }
 
 // Goes through the parts one at a time, so that each is counted under one heading at most.

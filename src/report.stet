@@ -25,29 +25,18 @@ pub fn describe_terms(terms: Terms) -> Text {
 // Describes the release at this index, as things stood on its date. People count releases from 1.
 pub fn describe_release(book: Book, at: Size) -> Text {
   require at < book.releases.size
-  claim result.bytes.contains(
-    statements.balance(book.terms, book.releases[at])
-      + statements.shortages(book.terms, book.releases[at])
-      + statements.count(book.terms, book.releases[at])
-  )
+  claim result.bytes.contains(statements.account(book.terms, book.releases[at]))
 
   release = book.releases[at]
   rows = schedule_table(book.terms, release, book.releases.get(at - 1))
   top = heading(book, at) + "\n" + if rows.is_empty() { "" } else { rows + "\n" }
-  account = balance_lines(book.terms, release)
-    + shortage_lines(book.terms, release)
-    + count_line(book.terms, release)
-  top + account + "\n" + liability_lines(book, at)
+  top + account_lines(book.terms, release) + "\n" + liability_lines(book, at)
 }
 
 pub fn describe_last(book: Book) -> Text {
   require not book.releases.is_empty()
   spec last = book.releases[book.releases.size - 1]
-  claim result.bytes.contains(
-    statements.balance(book.terms, last)
-      + statements.shortages(book.terms, last)
-      + statements.count(book.terms, last)
-  )
+  claim result.bytes.contains(statements.account(book.terms, last))
 
   describe_release(book, book.releases.size - 1)
 }
@@ -107,6 +96,10 @@ fn remarks(terms: Terms, release: Release, previous: read Release?) -> Text {
       and not (previous?.count is some(kept)
         and (kept.week, kept.parts) == (count.week, count.parts)) {
     said.push("counted {count.parts.with_commas()}")
+  }
+
+  if release.safety_stock != (previous?.safety_stock else 0) {
+    said.push("safety stock {release.safety_stock.with_commas()}")
   }
 
   if release.agreement is some(agreement) and previous is some(before) {
@@ -172,6 +165,17 @@ fn schedule_table(terms: Terms, release: Release, previous: read Release?) -> Te
   unicode.format_table(rows, [:left, :left, :right, :right, :right, :right, :right, :right])
 }
 
+fn account_lines(terms: Terms, release: Release) -> Text {
+  proved require release.packs.size == terms.weeks and release.demand.size == terms.weeks
+  proved require release.week == terms.week_of(release.dates.effective)
+  claim result == statements.account(terms, release)
+
+  balance_lines(terms, release)
+    + shortage_lines(terms, release)
+    + count_line(terms, release)
+    + safety_lines(terms, release)
+}
+
 fn balance_lines(terms: Terms, release: Release) -> Text {
   proved require release.packs.size == terms.weeks
   proved require release.week == terms.week_of(release.dates.effective)
@@ -224,6 +228,28 @@ fn count_line(terms: Terms, release: Release) -> Text {
   records = terms.opening_stock + count.received_before - release.demand[..count.week].sum()
   difference = if count.parts == records { "0" } else { signed(count.parts - records) }
   "Count of {terms.first_day(count.week)}: {count.parts.with_commas()}. By the records: {records.with_commas()}. Difference: {difference}.\n"
+}
+
+fn safety_lines(terms: Terms, release: Release) -> Text {
+  proved require release.packs.size == terms.weeks and release.demand.size == terms.weeks
+  claim result == statements.safety_stock(terms, release)
+
+  if release.safety_stock == 0 { return "" }
+
+  outlook = release.outlook()
+  var lines = ""
+  for week, stock in supply.projected_stock(terms, release.packs, outlook) {
+    invariant lines
+      == range_list(0, week).flat_map(done => statements.below_target(terms, release, done))
+
+    target = supply.target(outlook, week)
+    if week >= release.week and 0 <= stock < target {
+      missing = (target - stock).with_commas()
+      lines.add("  {missing} below target at the end of the week of {terms.first_day(week)}\n")
+    }
+  }
+
+  "Safety stock: {release.safety_stock.with_commas()}.\n{lines}"
 }
 
 fn liability_lines(book: Book, at: Size) -> Text {

@@ -79,6 +79,43 @@ test "a count is set against the records, which ignore earlier counts" {
   expect describe_last(book).contains("\nCount of 2026-01-12: {figures}\n\nMaterial")
 }
 
+test "a week that's below target is listed if its stock is zero, but not if it's short or past" {
+  var book = sample_book()
+  book.issue(in_week(1), [100, 100, 101, 79, 75, 100, 100, 100], safety: 45)
+  expect describe_last(book).contains("""
+      1 short by the end of the week of 2026-01-19
+    Safety stock: 45.
+      45 below target at the end of the week of 2026-01-12
+      5 below target at the end of the week of 2026-01-26
+
+    Material
+    """)
+}
+
+test "once the agreement has ended, the count and the safety stock follow the balance" {
+  var book = sample_book()
+  book.issue(in_week(7), steady(100), counted: 3, safety: 1200)
+  book.issue(in_week(8), steady(100))
+  expect describe_last(book).contains("""
+    Backlog: 800.
+    Count of 2026-02-23: 3. By the records: -700. Difference: +703.
+    Safety stock: 1,200.
+
+    Material
+    """)
+}
+
+test "history remarks on a change of safety stock, after the count and before the rest" {
+  var book = Book.new(sample_terms())
+  book.issue(in_week(0), steady(100), safety: 0)
+  late = Dates { ..in_week(0), entered: in_week(0, 1).entered }
+  book.issue(late, steady(100), counted: 15, safety: 1200)
+  book.issue(in_week(1), steady(100), safety: 1200)
+  book.issue(in_week(1), steady(100), safety: 0)
+  expect all_remarks(book)
+    == ["", "counted 15; safety stock 1,200; entered on 2026-01-06", "", "safety stock 0"]
+}
+
 test "history remarks on a count only if its figure or its week has changed" {
   var book = Book.new(sample_terms())
   book.issue(in_week(0), steady(100), counted: 1500)
@@ -108,6 +145,21 @@ test "any terms and any demand can be described" (
     }
 
     expect describe_last(book).contains("Most ever authorized")
+  }
+}
+
+test "so can any count and any safety stock" (
+  terms: Terms,
+  demand: [Quantity; 53],
+  counted: Quantity,
+  safety: Quantity,
+  week: WeekCount,
+) {
+  var book = Book.new(terms)
+  listed = demand[..terms.weeks].map(parts => some(parts))
+  for day in [terms.start, terms.first_day(week % terms.weeks)] {
+    book.issue(Dates { effective: day, entered: day }, listed, [], counted, safety)
+    expect describe_last(book).contains("Count of {day}: {counted.with_commas()}.")
   }
 }
 

@@ -1,7 +1,7 @@
 // What a report has to say about a release, to the letter. Only claims use this.
 
 import ./book { Release }
-import ./supply { stock_after }
+import ./supply { stock_after, target_after }
 import ./terms { Terms }
 
 // The parts of every week whose seven days were over before the release's date.
@@ -68,4 +68,34 @@ pub spec fn count(terms: Terms, release: Release) -> [u8] {
     + sign
     + decimal_with_commas(counted.parts - records)
     + ".\n"
+}
+
+// The line for one week, which is empty unless that week is below target, but not short or past.
+pub spec fn below_target(terms: Terms, release: Release, week: Int) -> [u8] {
+  if not (0 <= week < terms.weeks and week < release.packs.size and week < release.demand.size) {
+    return ""
+  }
+
+  stock = stock_after(terms, release.packs, release.outlook(), week)
+  missing = target_after(release.outlook(), week) - stock
+  if week < release.week or stock < 0 or missing <= 0 { return "" }
+
+  "  ".bytes
+    + decimal_with_commas(missing)
+    + " below target at the end of the week of {terms.first_day(week)}\n"
+}
+
+// Any safety stock, and every week from the release's own on that's below target but not short.
+pub spec fn safety_stock(terms: Terms, release: Release) -> [u8] {
+  if release.safety_stock == 0 { return "" }
+  lines = range_list(0, terms.weeks).flat_map(week => below_target(terms, release, week))
+  "Safety stock: ".bytes + decimal_with_commas(release.safety_stock) + ".\n" + lines
+}
+
+// All of these statements, with nothing between them.
+pub spec fn account(terms: Terms, release: Release) -> [u8] {
+  balance(terms, release)
+    + shortages(terms, release)
+    + count(terms, release)
+    + safety_stock(terms, release)
 }
