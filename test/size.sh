@@ -32,6 +32,16 @@ grep -qF 'Received: 100,000,000,000,000. Surplus: 99,947,000,000,000.' out
 
 "$PROGRAM" agree book --week 2025-01-01 --quantity 0 --reference call --date 2026-01-07 > out
 grep -qF 'Surplus: 99,948,000,000,000.' out
+
+# The largest count and safety stock, in a book where the count includes all of those receipts.
+"$PROGRAM" new counted --part P --supplier S --start 2025-01-01 --weeks 53 --pack 1000000 \
+  --frozen 4 --flexible 8 --percent 100 --price 1000000000 --material-cost 1000000000 > out
+"$PROGRAM" issue counted --demand demand --receipts receipts --count 1000000000 \
+  --safety 1000000000 --date 2025-06-04 > out
+grep -qF 'Count of 2025-06-04: 1,000,000,000. By the records: 99,979,245,200,000.' out
+grep -qF 'No shortages' out
+"$PROGRAM" history counted | grep -qF 'counted 1,000,000,000; safety stock 1,000,000,000'
+
 [ "$("$PROGRAM" show book --csv | wc -l)" -eq 54 ]
 [ "$("$PROGRAM" history book | wc -l)" -eq 60 ]
 echo "the largest agreement took $(( $(date +%s) - start )) s"
