@@ -2,6 +2,9 @@
 
 import ./terms { Packs, Percent, Received, max_packs, max_weeks }
 
+// A running total of packs. After a count, it may be more than any one week can hold.
+pub type Need = Int where it >= 0
+
 pub data Allowance { least: Packs, most: Packs } where least <= most
 
 pub fn Allowance.exactly(packs: Packs) -> Allowance { Allowance { least: packs, most: packs } }
@@ -26,7 +29,7 @@ pub spec fn is_allowed(schedule: [Packs], allowances: [Allowance]) -> Bool {
 
 // `needs` has the running total that each week should reach. Packs are called off as late as
 // possible, but in an earlier week where a later one can't rise far enough.
-pub fn plan(allowances: [Allowance], needs: [Int]) -> List<Packs> {
+pub fn plan(allowances: [Allowance], needs: [Need]) -> List<Packs> {
   require allowances.size == needs.size <= max_weeks
   claim is_allowed(result, allowances)
 
@@ -63,7 +66,7 @@ pub fn plan(allowances: [Allowance], needs: [Int]) -> List<Packs> {
 }
 
 // Raises each week's need by whatever the weeks after it can't supply in time.
-fn pull_forward(allowances: [Allowance], needs: [Int]) -> List<Int> {
+fn pull_forward(allowances: [Allowance], needs: [Need]) -> List<Need> {
   require allowances.size == needs.size
   claim result.size == needs.size
   claim every week in 0..needs.size { result[week] >= needs[week] }
@@ -85,7 +88,7 @@ fn pull_forward(allowances: [Allowance], needs: [Int]) -> List<Int> {
 pub spec fn meets_needs(
   schedule: [Packs],
   allowances: [Allowance],
-  needs: [Int],
+  needs: [Need],
   arrived: Int,
 ) -> Bool {
   schedule.size == allowances.size == needs.size and every week in 0..needs.size {
@@ -97,7 +100,7 @@ pub spec fn meets_needs(
 // Plans for a supplier who has already brought some whole packs, perhaps ahead of time. Those are
 // called off in the weeks that use them, unless later weeks can't fall to make up for it, since the
 // supplier would then bring more than is needed.
-pub fn plan_after(allowances: [Allowance], needs: [Int], arrived: Received) -> List<Packs> {
+pub fn plan_after(allowances: [Allowance], needs: [Need], arrived: Received) -> List<Packs> {
   require allowances.size == needs.size <= max_weeks
   claim is_allowed(result, allowances)
   claim meets_needs(result, allowances, needs, arrived)
@@ -111,14 +114,14 @@ pub fn plan_after(allowances: [Allowance], needs: [Int], arrived: Received) -> L
     }
   }
 
-  unmet = List.filled_by(needs.size, week => {
+  unmet: List<Need> = List.filled_by(needs.size, week => {
     reachable = min(needs[week], allowances[..week + 1].sum(each => each.most))
     if reachable > arrived { reachable } else { 0 }
   })
 
   leanest = plan(allowances, unmet)
   limits = highest_totals(allowances, leanest, arrived)
-  wanted = List.filled_by(needs.size, week => min(needs[week], limits[week]))
+  wanted: List<Need> = List.filled_by(needs.size, week => min(needs[week], limits[week]))
   proof plan_stays_under(allowances, wanted, limits)
   prove every other: List<Packs> {
     if is_allowed(other, allowances) and meets_needs(other, allowances, needs, arrived) {
@@ -158,7 +161,7 @@ fn highest_totals(allowances: [Allowance], leanest: [Packs], arrived: Received) 
 }
 
 // A plan stays under any running totals that meet the needs and move as the allowances let them.
-proof fn plan_stays_under(allowances: [Allowance], needs: [Int], totals: [Int]) {
+proof fn plan_stays_under(allowances: [Allowance], needs: [Need], totals: [Int]) {
   require allowances.size == needs.size <= max_weeks, totals.size == needs.size
   require totals.size == 0 or totals[0] >= allowances[0].least
   require every week in 0..totals.size { totals[week] >= needs[week] }

@@ -23,8 +23,8 @@ test "an excess is worked off as soon as a week has room" {
 }
 
 type Few = Int where 0 <= it <= 3
-type Need = Int where 0 <= it <= 12
-data SmallWeek { least: Few, room: Few, need: Need }
+type SmallNeed = Int where 0 <= it <= 12
+data SmallWeek { least: Few, room: Few, need: SmallNeed }
 
 fn every_schedule(allowances: [Allowance]) -> List<List<Int>> {
   var schedules: List<List<Int>> = [[]]
@@ -44,7 +44,7 @@ test "no other schedule is less short, or as good with fewer packs by any week" 
   weeks: [SmallWeek; 4],
 ) {
   allowances = weeks.map(week => between(week.least, week.least + week.room))
-  var needs = List<Packs>()
+  var needs = List<Need>()
   for week in weeks { needs.push(week.need) }
 
   chosen = plan(allowances, needs)
@@ -64,10 +64,10 @@ test "no other schedule is less short, or as good with fewer packs by any week" 
 
 test "no schedule that meets as many needs has the supplier bring less, given what has arrived" (
   weeks: [SmallWeek; 4],
-  arrived: Need,
+  arrived: SmallNeed,
 ) {
   allowances = weeks.map(week => between(week.least, week.least + week.room))
-  needs: List<Packs> = weeks.map(week => week.need)
+  needs: List<Need> = weeks.map(week => week.need)
   chosen = plan_after(allowances, needs, arrived)
   for other in every_schedule(allowances) {
     var is_as_good = true, brings_less = false

@@ -1,6 +1,6 @@
 // Sets a schedule against receipts and demand: what's still owed, and where the factory runs short.
 
-import ./planner { Allowance, is_allowed }
+import ./planner { Allowance, Need, is_allowed }
 import ./terms { NetReceived, PackSize, Packs, Quantity, Received, Terms, WeekCount, max_weeks }
 
 pub type Balance = backlog(Int) | level | surplus(Int)
@@ -184,7 +184,7 @@ pub fn best_schedule(terms: Terms, allowances: [Allowance], outlook: Outlook) ->
 }
 
 // Returns how many packs have to be called off from the start, to have this many parts.
-fn needed_packs(parts: Int, pack_size: PackSize, received: Received) -> Int {
+fn needed_packs(parts: Int, pack_size: PackSize, received: Received) -> Need {
   claim max(result * pack_size, received) >= parts
   claim result <= received / pack_size or (parts > received and (result - 1) * pack_size < parts)
 
