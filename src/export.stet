@@ -31,3 +31,9 @@ pub fn release_csv(book: Book, at: Size) -> Text {
 
   out.take_text()
 }
+
+// Whatever is entered later, a release's copy is the one that the supplier was sent.
+pub proof fn copy_never_changes(earlier: Book, later: Book, at: Size) {
+  require later.extends(earlier), at < earlier.releases.size
+  claim release_csv(later, at) == release_csv(earlier, at)
+}

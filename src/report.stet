@@ -33,6 +33,12 @@ pub fn describe_release(book: Book, at: Size) -> Text {
   top + account_lines(book.terms, release) + "\n" + liability_lines(book, at)
 }
 
+// Whatever is entered later, a release's report is the one that it was issued with.
+pub proof fn report_never_changes(earlier: Book, later: Book, at: Size) {
+  require later.extends(earlier), at < earlier.releases.size
+  claim describe_release(later, at) == describe_release(earlier, at)
+}
+
 pub fn describe_last(book: Book) -> Text {
   require not book.releases.is_empty()
   spec last = book.releases[book.releases.size - 1]

@@ -105,6 +105,26 @@ fn needed_parts(terms: Terms, outlook: Outlook, week: Size) -> Int {
   }
 }
 
+// Nothing from before a count is counted again. The two outlooks have the same count, and the same
+// receipts and demand since. Whatever else they say, a stock differs only by what's still owed.
+pub proof fn count_settles_the_past(terms: Terms, packs: [Packs], one: Outlook, other: Outlook) {
+  require packs.size == one.demand.size == other.demand.size, packs.size <= max_weeks
+  require one.count is some(count)
+    and other.count is some(same)
+    and count.week == same.week < packs.size
+    and count.parts == same.parts
+    and one.received - count.received_before == other.received - same.received_before
+    and one.demand[count.week..] == other.demand[count.week..]
+  claim if one.count is some(count) {
+    every week in count.week..packs.size {
+      projected_stock(terms, packs, one)[week]
+          - still_to_deliver(terms, packs, one.received)[..week + 1].sum()
+        == projected_stock(terms, packs, other)[week]
+          - still_to_deliver(terms, packs, other.received)[..week + 1].sum()
+    }
+  }
+}
+
 // A week's target is the safety stock, or the demand of all the later weeks if that's less.
 pub spec fn target_after(outlook: Outlook, week: Int) -> Int {
   require 0 <= week < outlook.demand.size
