@@ -2,7 +2,10 @@
 
 ## Open questions about the spec
 
-None.
+- **Should a shutdown cancel what's already committed?** The ticket on shutdowns says that a new schedule
+  calls off nothing in a shutdown week, but doesn't lift rules 1 and 2, so they win. A frozen shutdown
+  week keeps its quantity, and a flexible one falls only by the percentage, until `agree` cuts it. Stock
+  counts what's left as arriving, and the report has no warning of that, since the ticket gives its lines.
 
 ## Rules that must always hold
 
@@ -13,11 +16,11 @@ None.
    delivery is counted twice.
 4. Every week's quantity is a whole number of packs.
 5. A new schedule leaves me short, or below target, only where no permitted schedule could do better,
-   and I'm told.
+   and I'm told. A shutdown does so only as far as earlier weeks couldn't make up for it.
 6. The most material that I ever authorized is never forgotten, however far demand falls.
 7. A release is never lost or rewritten, even by a crash or by two runs at once.
 8. A new schedule never has the supplier bring more, or sooner, than it takes to reach the targets or
-   to keep earlier commitments.
+   to keep earlier commitments. That includes the parts that it brings forward for a shutdown.
 9. The demand of a week that has begun changes only when I list that week.
 10. A refused file leaves my book exactly as it was.
 11. Every new release authorizes material for all of its past and frozen weeks.
@@ -39,13 +42,22 @@ None.
 - Parts are called off as late as possible, but earlier where a later week can't rise far enough.
 - Parts that came early are still called off in the weeks that use them, unless that would make the
   supplier bring more, or sooner, than is needed. Then they stay a surplus for longer.
-- A backlog stays owed and isn't ordered again. Stock and shortages assume that it arrives this week.
-  Unmet demand carries over, so a week's shortage includes those before it, back to the counted week.
+- A backlog stays owed and isn't ordered again. Stock and shortages assume that it arrives this week,
+  even in a shutdown. Unmet demand carries over, so a week's shortage includes those before it, back to
+  the counted week.
 - A count is what was on hand when its release's week began, and that has to be a week of the
   agreement. It replaces the records of all earlier weeks, and changes nothing that's due or received.
 - A week's target is the safety stock, or the demand of the agreement's later weeks if that's less.
 - A count and a safety stock stay in force until they're given again. The same count in a later week
   is a new count. A count can be replaced, but not withdrawn.
+- A new schedule gives a shutdown week the least that's permitted. That's nothing in a forecast week or
+  a first release, the bottom of the percentage in a flexible week, and the last quantity in a week
+  that's past, frozen or was agreed in the current week. `agree` takes no account of shutdowns.
+- The shutdown weeks stay in force until a list is given again, which replaces them all. They have to be
+  weeks of the agreement, and that refusal comes last. Past weeks may be listed, and adding or dropping
+  even one of those makes a new release.
+- A week that's taken off the list is bound like any other, so a frozen or flexible week of zero stays
+  at zero without a recorded agreement.
 - A return that's entered late, and dated before a count, raises what's owed and leaves the count alone.
 - A surplus stays a surplus even if a count finds that its parts are gone. So the schedule calls those
   parts off before the supplier has to bring any more.
