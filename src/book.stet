@@ -5,7 +5,8 @@ import time
 import ./ledger { Ledger, Receipt }
 import ./planner { Allowance, is_allowed }
 import ./promises {
-  authorizes_firm_weeks, has_count, has_demand, is_best, is_permitted, opening, permits,
+  authorizes_firm_weeks, has_count, has_demand, has_shutdown, is_best, is_during, is_permitted,
+  opening, permits,
 }
 import ./supply { Count, Outlook }
 import ./terms { Name, NetReceived, Packs, Quantity, Received, Terms, Week, WeekCount }
@@ -27,6 +28,9 @@ pub data Release {
   received: Received,           // Since the agreement began.
   count: Count? = none,         // The latest count, which may be from an earlier week.
   safety_stock: Quantity = 0,
+
+  // The weeks in which the supplier is closed, in order, including any that are past.
+  shutdown_weeks: List<Week> = [],
 }
 
 pub fn Release.outlook(self) -> Outlook {
@@ -57,6 +61,7 @@ fn is_complete(terms: Terms, release: Release) -> Bool {
     and release.authorized_weeks <= terms.weeks
     and not (release.agreement is some(agreement) and not terms.has_week(agreement.week))
     and not (release.count is some(count) and not terms.has_week(count.week))
+    and release.shutdown_weeks.all(week => terms.has_week(week))
     and release.week == terms.week_of(release.dates.effective)
 }
 
@@ -94,6 +99,7 @@ pub type Refusal =
   | week_is_over
   | stale_demand
   | count_outside_agreement
+  | shutdown_outside_agreement
   | nothing_issued
   | outside_agreement(day: time.Date)
   | only_a_forecast(day: time.Date)
@@ -106,6 +112,7 @@ pub Refusal is Shown {
       :week_is_over => "that date's week is over, so give one in this week, or leave out --date"
       :stale_demand => "can't use the demand: there's no row for this week or a later week of the agreement. If nothing is needed, give a row with 0"
       :count_outside_agreement => "a count has to be in a week of the agreement"
+      :shutdown_outside_agreement => "a shutdown has to be in a week of the agreement"
       :nothing_issued => "no schedule has been issued yet"
       :outside_agreement(day) => "the week of {day} is outside the agreement"
       :only_a_forecast(day) =>
@@ -127,8 +134,9 @@ pub spec fn Book.extends(self, earlier: Book) -> Bool {
 pub fn Book.new(terms: Terms) -> Book { Book { terms, releases: [], ledger: Ledger {} } }
 
 // Releases the next schedule. `fresh` has the demand for each week that the factory listed.
-// `counted` is what was on hand when the release's week began. Without that, or without `safety`,
-// the last one stays in force.
+// `counted` is what was on hand when the release's week began, and `shutdown` has a day of each
+// week in which the supplier is closed. Without one of those, or without `safety`, the last one
+// stays in force.
 pub fn Book.issue(
   edit self,
   dates: Dates,
@@ -136,6 +144,7 @@ pub fn Book.issue(
   receipts: [Receipt] = [],
   counted: Quantity? = none,
   safety: Quantity? = none,
+  shutdown: List<time.Date>? = none,
 ) {
   require fresh.size == @terms.weeks
   claim @terms == old @terms and @releases.starts_with(old @releases)
@@ -161,7 +170,7 @@ pub fn Book.issue(
     (old @releases).first() is some(first) and (old @terms).week_of(first.dates.entered) < today
 
   // It's only refused for its date, its receipts, demand that lists no week from its own on, or a
-  // count outside the agreement.
+  // count or a shutdown outside the agreement.
   spec own_week = (old @terms).week_of(dates.effective)
   claim succeeds
     == ((old self).is_in_order(dates)
@@ -170,7 +179,10 @@ pub fn Book.issue(
         or any week, listed in fresh { week >= own_week and listed is not none })
       and (old @ledger).accepts(receipts, (old self).earliest_delivery(dates), dates.effective)
       and (old @ledger).total_with(receipts) >= 0
-      and (counted is none or 0 <= own_week < @terms.weeks))
+      and (counted is none or 0 <= own_week < @terms.weeks)
+      and if shutdown is some(days) {
+        every day in days { is_during(@terms, day) }
+      })
 
   // The release that stands has this date, these receipts, this demand and this safety stock, and
   // the best schedule.
@@ -192,6 +204,10 @@ pub fn Book.issue(
       and if last.count is some(count) {
         count.received_before == promises.received_before(@terms, @ledger, count.week)
       }
+  }
+
+  claim if succeeds {
+    @releases.last() is some(last) and has_shutdown(@terms, last, old @releases, shutdown)
   }
 
   // Once a schedule has stood into a later week, no date gets around what's permitted today.
@@ -229,6 +245,7 @@ pub fn Book.issue(
   demand = @updated_demand(fresh, now)
   count = @count_in_force(counted, now, updated)
   safety_stock = safety else @releases.last()?.safety_stock else 0
+  shutdown_weeks = @shutdown_in_force(shutdown)
   outlook = Outlook { demand, received, count, safety_stock }
   packs = supply.best_schedule(@terms, @allowances(now), outlook)
   next = Release {
@@ -242,6 +259,7 @@ pub fn Book.issue(
     received,
     count,
     safety_stock,
+    shutdown_weeks,
   }
 
   if not @would_repeat(next) { @releases.push(next) }
@@ -279,6 +297,7 @@ pub fn Book.agree(edit self, dates: Dates, day: time.Date, quantity: Quantity, r
       and last.received == before.received
       and last.count == before.count
       and last.safety_stock == before.safety_stock
+      and last.shutdown_weeks == before.shutdown_weeks
   }
 
   // It authorizes what was authorized, what's past or frozen, and every week up to the agreed one
@@ -438,4 +457,15 @@ fn Book.count_in_force(self, counted: Quantity?, now: Week, updated: Ledger) -> 
   received_before = NetReceived.of(updated.total_before(@terms.first_day(week)))
     else panic("a billion receipts don't fit in memory")
   Count { week, parts, received_before }
+}
+
+// Returns the weeks of these days, or else the last ones. They're sorted and listed once, so that
+// another way of giving the same weeks makes no new release.
+fn Book.shutdown_in_force(self, shutdown: List<time.Date>?) -> List<Week> {
+  days = shutdown else return @releases.last()?.shutdown_weeks else []
+  var weeks = days.map(day => @terms.week_of(day))
+  if not weeks.all(week => @terms.has_week(week)) { fail Refusal.shutdown_outside_agreement }
+  weeks.sort()
+  weeks.dedup()
+  weeks
 }

@@ -1,4 +1,4 @@
-import ./helpers { in_week, last_packs, receipt, sample_book, sample_terms, steady }
+import ./helpers { days_in, in_week, last_packs, receipt, sample_book, sample_terms, steady }
 
 test "the first release rounds the running total up to whole packs, after the opening stock" {
   var book = Book.new(Terms { ..sample_terms(), opening_stock: 30 })
@@ -301,6 +301,45 @@ test "a safety stock stays in force until it's changed, which makes a release by
   book.issue(in_week(2), steady(100))
   book.issue(in_week(2), steady(100), safety: 0)
   expect book.releases.map(release => release.safety_stock) == [45, 46, 46, 46, 0]
+}
+
+test "shutdown weeks stay in force until they're replaced, which makes a release by itself" {
+  var book = sample_book()
+  book.issue(in_week(2), steady(100), shutdown: days_in([0, 1]))
+  book.issue(in_week(2), steady(100), shutdown: days_in([1]))
+  book.agree(in_week(2), day_in(2), 100, "mail")
+  book.issue(in_week(3), steady(100))
+  book.issue(in_week(3), steady(100), shutdown: days_in([]))
+  expect book.releases.map(release => release.shutdown_weeks) == [[], [0, 1], [1], [1], [1], []]
+  expect book.releases.all(release => release.packs == last_packs(sample_book()))
+}
+
+test "the same shutdown weeks make no new release, by whichever days and in whatever order" {
+  var book = Book.new(sample_terms())
+  book.issue(in_week(0), steady(100), shutdown: days_in([3, 6]))
+  same_weeks = [in_week(6, 6), in_week(3), in_week(6)].map(dates => dates.effective)
+  book.issue(in_week(0), steady(100), shutdown: each(none, some(same_weeks)))
+  expect book.releases.size == 1
+}
+
+test "a shutdown has to be in a week of the agreement, but other refusals come first" {
+  var book = Book.new(sample_terms())
+  shutdown: List<time.Date> = [day_in(3), each(in_week(-1, 6), in_week(8)).effective]
+  expect book.issue(in_week(0), steady(100), shutdown: shutdown) fails :shutdown_outside_agreement
+
+  returned = receipt("A", "2026-01-05", -1)
+  expect book.issue(in_week(0), steady(100), [returned], shutdown: shutdown) fails :negative_total
+  expect book.issue(in_week(0), steady(100, first: 8), shutdown: shutdown) fails :stale_demand
+  expect book.issue(
+    in_week(8),
+    steady(100),
+    counted: 0,
+    shutdown: shutdown,
+  ) fails :count_outside_agreement
+
+  ends: List<time.Date> = [book.terms.start, book.terms.last_day()]
+  book.issue(in_week(8), steady(100), shutdown: ends)
+  expect book.issue(in_week(0), steady(100), shutdown: shutdown) fails :before_last_release(_)
 }
 
 type Days = Int where 0 <= it <= 20

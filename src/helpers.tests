@@ -33,6 +33,9 @@ pub fn in_week(week: Int, day: Int = 0) -> Dates {
   Dates { effective, entered: effective }
 }
 
+// The Wednesday of each of these weeks of the sample agreement.
+pub fn days_in(weeks: [Int]) -> List<time.Date> { weeks.map(week => in_week(week, 2).effective) }
+
 // The same demand in every week of the sample agreement from `first` on.
 pub fn steady(quantity: Quantity, first: Int = 0) -> List<Quantity?> {
   List.filled_by(8, week => if week >= first { some(quantity) } else { none })

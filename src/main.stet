@@ -47,20 +47,20 @@ fn run(command: Command) -> Text {
 
 fn issue(path: Path, options: Issue) -> Text {
   claim if options.dry_run { io.update never called }
-  claim before Book.issue(_, _, fresh, _, _, _) {
+  claim before Book.issue(_, _, fresh, _, _, _, _) {
     last inputs.read_demand returned given and fresh == given.by_week
   }
 
   // The book gets the receipts that were read, and only a dry run is dated after today.
-  claim before Book.issue(_, _, _, rows, _, _) {
+  claim before Book.issue(_, _, _, rows, _, _, _) {
     options.receipts is none or (last inputs.read_receipts returned given and rows == given.rows)
   }
 
-  claim before Book.issue(_, dates, _, _, _, _) {
+  claim before Book.issue(_, dates, _, _, _, _, _) {
     options.dry_run or dates.effective <= dates.entered
   }
 
-  claim before Book.issue(_, _, _, _, counted, safety) {
+  claim before Book.issue(_, _, _, _, counted, safety, _) {
     counted == options.count and safety == options.safety
   }
 

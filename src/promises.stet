@@ -1,6 +1,7 @@
 // What the agreement permits, in the words of its rules. Only claims use this. It calls none of the
 // planner's code and doesn't trust a release's stored baseline, so that a slip can't hide in both.
 
+import time
 import ./book { Release }
 import ./ledger { Ledger }
 import ./supply { is_never_further_below, is_never_shorter, never_brings_more }
@@ -66,6 +67,30 @@ pub spec fn has_count(next: Release, releases: [Release], given: Quantity?) -> B
   } else {
     next.count is none
   }
+}
+
+// The release's shutdown weeks are just those that a given day falls in. Without a list, the last
+// ones stay in force.
+pub spec fn has_shutdown(
+  terms: Terms,
+  next: Release,
+  releases: [Release],
+  given: List<time.Date>?,
+) -> Bool {
+  if given is some(days) {
+    every week in 0..terms.weeks {
+      next.shutdown_weeks.has(week) == any day in days { terms.week_of(day) == week }
+    }
+  } else if releases.last() is some(last) {
+    next.shutdown_weeks == last.shutdown_weeks
+  } else {
+    next.shutdown_weeks.is_empty()
+  }
+}
+
+// Whether the day is in one of the agreement's weeks.
+pub spec fn is_during(terms: Terms, day: time.Date) -> Bool {
+  0 <= day.day_number() - terms.start.day_number() < 7 * terms.weeks
 }
 
 // The parts of every delivery that's dated before this week's first day.
