@@ -5,8 +5,8 @@ import time
 import ./ledger { Ledger, Receipt }
 import ./planner { Allowance, is_allowed }
 import ./promises {
-  authorizes_firm_weeks, has_count, has_demand, has_shutdown, is_best, is_during, is_permitted,
-  opening, permits,
+  authorizes_firm_weeks, has_count, has_demand, has_shutdown, is_best, is_candidate, is_during,
+  is_permitted, opening, permits,
 }
 import ./supply { Count, Outlook }
 import ./terms { Name, NetReceived, Packs, Quantity, Received, Terms, Week, WeekCount }
@@ -247,7 +247,7 @@ pub fn Book.issue(
   safety_stock = safety else @releases.last()?.safety_stock else 0
   shutdown_weeks = @shutdown_in_force(shutdown)
   outlook = Outlook { demand, received, count, safety_stock }
-  packs = supply.best_schedule(@terms, @allowances(now), outlook)
+  packs = supply.best_schedule(@terms, @allowances(now, shutdown_weeks), outlook)
   next = Release {
     dates,
     week: now,
@@ -399,14 +399,18 @@ fn Book.baseline(self, now: Week) -> Size {
   if last.week == now { last.baseline } else { @releases.size - 1 }
 }
 
-fn Book.allowances(self, now: Week) -> List<Allowance> {
+// A shutdown isn't the supplier's consent, so its weeks only fall as far as any other week could.
+fn Book.allowances(self, now: Week, shutdown_weeks: [Week]) -> List<Allowance> {
   proved require (@releases.last()?.week else now) <= now
   claim result.size == @terms.weeks
   claim every schedule: List<Packs> {
-    is_allowed(schedule, result) == is_permitted(@terms, @releases, now, schedule)
+    is_allowed(schedule, result) == is_candidate(@terms, @releases, now, shutdown_weeks, schedule)
   }
 
-  List.filled_by(@terms.weeks, week => @allowance(week, now))
+  List.filled_by(@terms.weeks, week => {
+    allowance = @allowance(week, now)
+    if shutdown_weeks.has(week) { Allowance.exactly(allowance.least) } else { allowance }
+  })
 }
 
 fn Book.allowance(self, week: Week, now: Week) -> Allowance {

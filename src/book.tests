@@ -342,6 +342,46 @@ test "a shutdown has to be in a week of the agreement, but other refusals come f
   expect book.issue(in_week(0), steady(100), shutdown: shutdown) fails :before_last_release(_)
 }
 
+test "a first release calls off nothing in a shutdown week, whatever its zone" {
+  var book = Book.new(sample_terms())
+  book.issue(in_week(0), steady(100), shutdown: days_in([0, 3, 4, 7]))
+  expect last_packs(book) == [0, 20, 30, 0, 0, 10, 20, 0]
+  expect last_stock(book) == [-100, 0, 200, 100, 0, 0, 100, 0]
+}
+
+test "what earlier weeks can't take is called off after the shutdown" {
+  var book = sample_book()
+  book.issue(in_week(0), steady(100), shutdown: days_in([5]))
+  expect last_packs(book) == [10, 10, 12, 12, 12, 0, 14, 10]
+}
+
+test "a shutdown leaves a frozen week alone, and cuts a flexible one by one percentage a week" {
+  var book = sample_book()
+  for day in 0..7 {
+    book.issue(in_week(1, day), steady(100), shutdown: days_in([0, 2, 5]))
+    expect last_packs(book) == [10, 10, 10, 10, 12, 8, 10, 10]
+  }
+
+  book.issue(in_week(2), steady(100))
+  expect last_packs(book) == [10, 10, 10, 10, 13, 7, 10, 10]
+}
+
+test "an agreement can empty a shutdown week or fill it, and holds as in any other" {
+  var book = sample_book()
+  book.issue(in_week(1), steady(100), shutdown: days_in([2, 5]))
+  book.agree(in_week(1), day_in(2), 0, "closed")
+  book.agree(in_week(1), day_in(5), 200, "from the depot")
+  book.issue(in_week(1), steady(100))
+  expect last_packs(book) == [10, 10, 0, 12, 12, 20, 6, 10]
+}
+
+test "a week that's taken off the list is bound like any other" {
+  var book = Book.new(sample_terms())
+  book.issue(in_week(0), steady(100), shutdown: days_in([4, 7]))
+  book.issue(in_week(1), steady(100), shutdown: days_in([]))
+  expect last_packs(book) == [10, 10, 10, 20, 0, 10, 10, 10]
+}
+
 type Days = Int where 0 <= it <= 20
 type Slot = Int where 0 <= it < 8
 type Parts = Int where 0 <= it <= 300

@@ -59,11 +59,32 @@ pub data Issue {
   receipts: cli.File?,  // a CSV file with the columns note, date and quantity
   count: Quantity?,     // parts on hand when the release's week began
   safety: Quantity?,    // parts to have left at the end of each week, until it's given again
+  shutdown: Shutdown?,  // a day of each week that the supplier is closed, with commas, or none
   date: time.Date?,     // the release's date, if it isn't today
   dry_run: Bool,        // show the schedule, and save nothing
 }
 
-pub Issue is cli.Cli { date as "--date DATE" }
+pub Issue is cli.Cli { shutdown as "--shutdown DATES", date as "--date DATE" }
+
+pub data Shutdown { days: List<time.Date> }
+
+pub Shutdown is Shown {
+  fn text(self) -> Text {
+    if @days.is_empty() { "none" } else { @days.map(day => "{day}").join(",") }
+  }
+}
+
+pub Shutdown is FromText {
+  misfit = "must be dates separated by commas, or none"
+
+  fn read(text: Str) -> Shutdown? {
+    if text == "none" { return Shutdown { days: [] } }
+
+    var days = List<time.Date>()
+    for part in text.split(',') { days.push(try time.Date.parse(part)) }
+    Shutdown { days }
+  }
+}
 
 pub data Agree {
   week: time.Date,     // any day of the week to change

@@ -60,8 +60,8 @@ fn issue(path: Path, options: Issue) -> Text {
     options.dry_run or dates.effective <= dates.entered
   }
 
-  claim before Book.issue(_, _, _, _, counted, safety, _) {
-    counted == options.count and safety == options.safety
+  claim before Book.issue(_, _, _, _, counted, safety, shutdown) {
+    counted == options.count and safety == options.safety and shutdown == options.shutdown?.days
   }
 
   claim if succeeds and not options.dry_run {
@@ -83,10 +83,11 @@ fn issue(path: Path, options: Issue) -> Text {
   }
 
   dates = dates_for(options.date)
+  shutdown = options.shutdown?.days
   var warning = ""
   if options.dry_run {
     saved_count = current.releases.size
-    current.issue(dates, demand.by_week, receipts.rows, options.count, options.safety)
+    current.issue(dates, demand.by_week, receipts.rows, options.count, options.safety, shutdown)
     warning = if current.releases.size == saved_count {
       "Dry run: this would make no new release.\n"
     } else {
@@ -96,7 +97,7 @@ fn issue(path: Path, options: Issue) -> Text {
     refuse_future(dates)
     current = storage.update(path, (edit latest) => {
       if latest.terms != current.terms { fail error.other("the book was replaced during this run") }
-      latest.issue(dates, demand.by_week, receipts.rows, options.count, options.safety)
+      latest.issue(dates, demand.by_week, receipts.rows, options.count, options.safety, shutdown)
     })
   }
 

@@ -450,6 +450,56 @@ test "a book whose count is outside the agreement is damaged" with scenarios {
   })
 }
 
+test "a shutdown is dates separated by commas, or none" with scenarios {
+  in_second_week(() => {
+    issue = "issue book --demand steady --shutdown"
+    saved = read_file("book")
+    for wrong in [
+      "",
+      "''",
+      ",",
+      "None",
+      "none,2026-02-09",
+      "2026-02-09,",
+      ",2026-02-09",
+      "2026-02-30",
+      "2026-2-9",
+      "'2026-02-09, 2026-02-16'",
+      "2026-02-09 2026-02-16",
+      "none --shutdown none",
+    ] {
+      expect run_command("{issue} {wrong}").exit_code == 2
+    }
+
+    expect read_file("book") == saved
+    for right in ["2026-02-09", "2026-03-01,2026-01-05,2026-03-01", "none"] {
+      _ = output_of("{issue} {right}")
+    }
+  })
+}
+
+test "a shutdown outside the agreement is refused, and not even its receipts are saved"
+    with scenarios {
+  in_second_week(() => {
+    issue = "issue book --demand low --receipts receipts{each("", " --dry-run")}"
+    saved = read_file("book")
+    for outside in ["0000-01-01", "2026-01-04", "2026-03-02", "9999-12-31"] {
+      expect run_command("{issue} --shutdown 2026-02-09,{outside}")
+        == refused("a shutdown has to be in a week of the agreement")
+    }
+
+    expect read_file("book") == saved
+  })
+}
+
+test "a book whose shutdown is outside the agreement is damaged" with scenarios {
+  in_second_week(() => {
+    saved = read_file("book") else panic("the book was saved")
+    write_file("book", saved.replace(`"shutdown_weeks": []`, `"shutdown_weeks": [8]`))
+    expect run_command("show book").stderr.starts_with("calloff: the book is damaged")
+  })
+}
+
 test "a book that was saved before there were counts has none, and no safety stock" with scenarios {
   earlier_book = [
     `{"terms": {"part": "BR-7", "supplier": "Acme", "start": "2026-01-05", "weeks": 8,`,
@@ -845,6 +895,11 @@ fn command_for(request: Request) -> Text {
       var command = "issue book --demand demand --receipts receipts --date {date_of(day)}"
       if options.count is some(parts) { command.add(" --count {parts}") }
       if options.safety is some(parts) { command.add(" --safety {parts}") }
+      if options.shutdown is some(days) {
+        listed = days.map(closed => "{closed}").join(",")
+        command.add(" --shutdown {if days.is_empty() { "none" } else { listed }}")
+      }
+
       command
     }
     :agree(day, about_day, parts) => "agree book --week {date_of(about_day)} --quantity {parts} --reference mail --date {date_of(day)}"

@@ -13,7 +13,11 @@ pub type Request =
   | issue(day: Int, demand: List<Quantity?>, receipts: List<Receipt>, options: Options)
   | agree(day: Int, about_day: Int, parts: Quantity)
 
-pub data Options { count: Quantity? = none, safety: Quantity? = none }
+pub data Options {
+  count: Quantity? = none,
+  safety: Quantity? = none,
+  shutdown: List<time.Date>? = none,
+}
 
 data Counted { week: Int, parts: Int }
 
@@ -23,6 +27,7 @@ data Issued {
   demand: List<Int>,
   received: Int,
   safety: Int,
+  is_shut: List<Bool>,
   counted: Counted?,
   received_since: Int,  // From the first day of the counted week on, or else all.
   horizon: Int,         // Material is authorized for the weeks before this one.
@@ -46,6 +51,11 @@ pub fn Model.apply(edit self, request: Request) -> Bool {
       if not (@accepts_day(day) and @accepts_receipts(day, receipts)) { return false }
       if is_stale(day, listed) { return false }
       if options.count is not none and not (0 <= day < 7 * weeks) { return false }
+      if options.shutdown is some(dates)
+          and dates.any(date => date < date_of(0) or date >= date_of(7 * weeks)) {
+        return false
+      }
+
       for receipt in receipts { @receipts.push_unique(receipt) }
       @planned(day, listed, options)
     }
@@ -98,6 +108,20 @@ fn Model.opening(self, now: Int) -> Int {
   @issued.find_last_where(release => release.week() < now) else 0
 }
 
+// A shutdown week has nothing, or else the least that earlier commitments allow.
+fn Model.can_give(self, release: Issued, week: Int, packs: Int) -> Bool {
+  @permits(release.week(), week, packs)
+    and not (release.is_shut[week] and @permits(release.week(), week, packs - 1))
+}
+
+fn Model.shutdown(self, options: Options) -> List<Bool> {
+  dates = options.shutdown else return @issued.last()?.is_shut else List.filled(weeks, false)
+  List.filled_by(
+    weeks,
+    week => dates.any(date => date_of(7 * week) <= date <= date_of(7 * week + 6)),
+  )
+}
+
 fn Model.permits(self, now: Int, week: Int, packs: Int) -> Bool {
   if packs < 0 { return false }
   standing = @issued.last() else return week >= now or packs == 0
@@ -123,6 +147,7 @@ fn Model.planned(self, day: Int, listed: [Quantity?], options: Options) -> Issue
     demand: List.filled(weeks, 0),
     received: @receipts.sum(receipt => receipt.quantity),
     safety: options.safety else @issued.last()?.safety else 0,
+    is_shut: @shutdown(options),
     counted,
     received_since: uncounted.sum(receipt => receipt.quantity),
     horizon: now + @terms.material_weeks,
@@ -135,13 +160,13 @@ fn Model.planned(self, day: Int, listed: [Quantity?], options: Options) -> Issue
     if 7 * week <= day and @issued.last() is some(last) { next.demand[week] = last.demand[week] }
     if listed[week] is some(parts) { next.demand[week] = parts }
     for packs in 0..=max(enough, 2 * (@issued.get(@opening(now))?.packs.get(week) else 0)) {
-      if @permits(now, week, packs) { next.packs[week] = packs }
+      if @can_give(next, week, packs) { next.packs[week] = packs }
     }
   }
 
   unavoidable = @shortfalls(next)
   for week in 0..weeks {
-    while @permits(now, week, next.packs[week] - 1) {
+    while @can_give(next, week, next.packs[week] - 1) {
       next.packs[week] -= 1
       if @shortfalls(next) != unavoidable {
         next.packs[week] += 1
@@ -160,16 +185,15 @@ fn Model.shortfalls(self, release: Issued) -> List<Int> {
 // Calls off the parts that came early in the weeks that use them, a pack at a time, for as long as
 // that changes nothing for the supplier.
 fn Model.with_early_parts_placed(self, leanest: Issued) -> Issued {
-  now = leanest.week()
   var placed = copy leanest
   for week in 0..weeks {
     while @stock(placed, week) - @surplus(placed, week) < placed.target(week) {
       var moved = copy placed
       all = List.filled_by(weeks, each => each)
-      into =
-        all[..week + 1].last_where(each => @permits(now, each, placed.packs[each] + 1)) else break
+      into = all[..week + 1].last_where(each => @can_give(placed, each, placed.packs[each] + 1))
+        else break
       moved.packs[into] += 1
-      from = all[week + 1..].first_where(each => @permits(now, each, placed.packs[each] - 1))
+      from = all[week + 1..].first_where(each => @can_give(placed, each, placed.packs[each] - 1))
       if from is some(later) { moved.packs[later] -= 1 }
       if all.any(each => @to_deliver(moved, each) != @to_deliver(leanest, each)) { break }
       placed = moved

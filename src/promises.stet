@@ -5,7 +5,7 @@ import time
 import ./book { Release }
 import ./ledger { Ledger }
 import ./supply { is_never_further_below, is_never_shorter, never_brings_more }
-import ./terms { Packs, Quantity, Terms }
+import ./terms { Packs, Quantity, Terms, Week }
 
 // The index of the release that stood when the week began, or else of the first.
 pub spec fn opening(releases: [Release], now: Int) -> Int {
@@ -30,18 +30,33 @@ pub spec fn is_permitted(terms: Terms, releases: [Release], now: Int, schedule: 
     and every week in 0..schedule.size { permits(terms, releases, now, week, schedule[week]) }
 }
 
-// The agreement permits the release's schedule. No other that it permits is less short, or less far
-// below target, in any week. None has the supplier bring less by any week without being further
-// below target somewhere.
-pub spec fn is_best(terms: Terms, releases: [Release], next: Release) -> Bool {
-  is_permitted(terms, releases, next.week, next.packs) and every other: List<Packs> {
-    if is_permitted(terms, releases, next.week, other) {
-      is_never_shorter(terms, next.packs, other, next.outlook())
-        and is_never_further_below(terms, next.packs, other, next.outlook())
-        and (never_brings_more(terms, next.packs, other, next.received)
-          or not is_never_further_below(terms, other, next.packs, next.outlook()))
+// The agreement permits the schedule, and wouldn't permit any less in a shutdown week.
+pub spec fn is_candidate(
+  terms: Terms,
+  releases: [Release],
+  now: Int,
+  shutdown_weeks: [Week],
+  schedule: [Packs],
+) -> Bool {
+  is_permitted(terms, releases, now, schedule) and every week in 0..terms.weeks {
+    if shutdown_weeks.has(week) {
+      every fewer in 0..schedule[week] { not permits(terms, releases, now, week, fewer) }
     }
   }
+}
+
+// The release's schedule is a candidate. No other is less short, or less far below target, in any
+// week. None has the supplier bring less by any week without being further below target somewhere.
+pub spec fn is_best(terms: Terms, releases: [Release], next: Release) -> Bool {
+  is_candidate(terms, releases, next.week, next.shutdown_weeks, next.packs)
+    and every other: List<Packs> {
+      if is_candidate(terms, releases, next.week, next.shutdown_weeks, other) {
+        is_never_shorter(terms, next.packs, other, next.outlook())
+          and is_never_further_below(terms, next.packs, other, next.outlook())
+          and (never_brings_more(terms, next.packs, other, next.received)
+            or not is_never_further_below(terms, other, next.packs, next.outlook()))
+      }
+    }
 }
 
 // The release has each week's listed demand. A past or current week that isn't listed keeps its

@@ -16,6 +16,7 @@ type Share = Int where 0 <= it <= 100
 type Cost = Money where 0 <= it <= 100
 type FirstDay = Int where -10 <= it <= 10
 type Delivered = Int where -10 <= it <= 60
+type ClosedDay = Int where -1 <= it <= 7 * weeks
 
 pub data Setup {
   pack: Few,
@@ -37,6 +38,7 @@ pub type Step =
   | issue(demand: [Parts?; 8], delivered: Delivered, given: Given)
   | issue_with_late_note(demand: [Parts?; 8], delivered: Delivered, days_late: Parts)
   | issue_with_all_receipts(demand: [Parts?; 8], delivered: Delivered)
+  | issue_with_shutdown(demand: [Parts?; 8], days: [ClosedDay?; 3])
   | odd_issue(demand: [Parts?; 8], oddity: Oddity, by: Slot)
   | agree(week: Slot, packs: Parts)
   | odd_agreement(days_back: Few, about_week: FirstDay, parts: Parts)
@@ -82,6 +84,10 @@ pub fn play(setup: Setup, steps: [Step], check: fn(Request, Bool, Model)) -> Mod
       }
       :issue_with_all_receipts(demand, quantity) =>
         :issue(day, listed(demand), [Receipt { ..fresh, quantity }] + model.receipts, Options {})
+      :issue_with_shutdown(demand, days) => {
+        shutdown = days.filter_map(given => given.map(closed => date_of(closed)))
+        :issue(day, listed(demand), [fresh], Options { shutdown })
+      }
       :odd_issue(demand, oddity, by) => {
         known = model.receipts.get(by) else model.receipts.last() else fresh
         receipts: List<Receipt> = match oddity {
@@ -125,8 +131,14 @@ fn as_quantity(given: Parts?) -> Quantity? { given.map(parts => Quantity(parts))
 fn carry_out(edit real: Book, request: Request) -> Bool {
   {
     match request {
-      :issue(day, demand, receipts, options) =>
-        real.issue(in_week(0, day), demand, receipts, options.count, options.safety)
+      :issue(day, demand, receipts, options) => real.issue(
+        in_week(0, day),
+        demand,
+        receipts,
+        options.count,
+        options.safety,
+        options.shutdown,
+      )
       :agree(day, about_day, parts) =>
         real.agree(in_week(0, day), date_of(about_day), parts, "mail")
     }
@@ -183,5 +195,26 @@ test "it also agrees when a note comes late, with any count and safety stock" (
     :skip(1),
     :issue([some(8); 8], delivered[1], given),
     :issue_with_late_note(demand, delivered[2], days_late),
+  ])
+}
+
+// Nor a shutdown that changes while its weeks have quantities, or that meets an agreement.
+test "it also agrees as a shutdown is given, changed and agreed on" (
+  setup: Setup,
+  demand: [Parts?; 8],
+  closed: [[Slot; 2]; 2],
+  delivered: Delivered,
+  given: Given,
+  agreed: Parts,
+) {
+  set_time_limit(120s)
+  compare_with_model(Setup { ..setup, first_day: 0 }, [
+    :issue_with_shutdown([some(12); 8], [7 * closed[0][0], 7 * closed[0][1] + 6, none]),
+    :skip(1),
+    :issue_with_shutdown([some(12); 8], [7 * closed[1][0], 7 * closed[1][1] + 6, none]),
+    :agree(closed[1][0], agreed),
+    :issue(demand, delivered, given),
+    :skip(1),
+    :issue(demand, 0, Given {}),
   ])
 }
