@@ -261,7 +261,12 @@ pub fn Model.report(self, at: Int) -> List<Text> {
 
   lines.append(@table(at))
   lines.push("Due before this week: {due}. Received: {release.received}. {balance}")
-  lines + @shortages(release) + @count(release) + @safety(release) + @costs(at)
+  lines
+    + @shortages(release)
+    + @count(release)
+    + @safety(release)
+    + shutdown_line(release)
+    + @costs(at)
 }
 
 // What the command prints for a request that has just been applied.
@@ -340,6 +345,15 @@ fn Model.safety(self, release: Issued) -> List<Text> {
   }
 
   lines
+}
+
+fn shutdown_line(release: Issued) -> List<Text> {
+  var days = ""
+  for week, is_shut in release.is_shut {
+    if is_shut and release.day < 7 * week + 7 { days.add(" {date_of(7 * week)}") }
+  }
+
+  if days.is_empty() { [] } else { ["Shutdown weeks:{days}."] }
 }
 
 // Goes through the parts one at a time, so that each is counted under one heading at most.

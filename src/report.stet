@@ -180,6 +180,7 @@ fn account_lines(terms: Terms, release: Release) -> Text {
     + shortage_lines(terms, release)
     + count_line(terms, release)
     + safety_lines(terms, release)
+    + shutdown_line(terms, release)
 }
 
 fn balance_lines(terms: Terms, release: Release) -> Text {
@@ -256,6 +257,19 @@ fn safety_lines(terms: Terms, release: Release) -> Text {
   }
 
   "Safety stock: {release.safety_stock.with_commas()}.\n{lines}"
+}
+
+fn shutdown_line(terms: Terms, release: Release) -> Text {
+  claim result == statements.shutdown(terms, release)
+
+  var days = List<Text>()
+  for week in 0..terms.weeks {
+    if week >= release.week and release.shutdown_weeks.has(week) {
+      days.push("{terms.first_day(week)}")
+    }
+  }
+
+  if days.is_empty() { "" } else { "Shutdown weeks: {days.join(", ")}.\n" }
 }
 
 fn liability_lines(book: Book, at: Size) -> Text {

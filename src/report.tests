@@ -1,5 +1,5 @@
 import ./book { Dates }
-import ./helpers { in_week, receipt, sample_book, sample_terms, steady }
+import ./helpers { days_in, in_week, receipt, sample_book, sample_terms, steady }
 import ./terms { Money, Quantity, WeekCount }
 
 test "a rise in demand, with a short delivery" {
@@ -103,6 +103,20 @@ test "once the agreement has ended, the count and the safety stock follow the ba
 
     Material
     """)
+}
+
+test "the shutdown weeks come last, in order, from the release's own on" {
+  (now, line) = each(
+    (-1, "Shutdown weeks: 2026-01-05, 2026-01-26, 2026-02-16.\n"),
+    (3, "Shutdown weeks: 2026-01-26, 2026-02-16.\n"),
+    (4, "Shutdown weeks: 2026-02-16.\n"),
+    (7, ""),
+    (8, ""),
+  )
+  var book = Book.new(sample_terms())
+  book.issue(in_week(-1), steady(100), safety: 5, shutdown: days_in([6, 0, 3]))
+  book.issue(in_week(now, 6), steady(100))
+  expect describe_last(book).contains("\nSafety stock: 5.\n{line}\nMaterial")
 }
 
 test "history remarks on a change of safety stock, after the count and before the rest" {

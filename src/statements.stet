@@ -92,10 +92,20 @@ pub spec fn safety_stock(terms: Terms, release: Release) -> [u8] {
   "Safety stock: ".bytes + decimal_with_commas(release.safety_stock) + ".\n" + lines
 }
 
+// The first day of each shutdown week from the release's own on, in order, if there are any.
+pub spec fn shutdown(terms: Terms, release: Release) -> [u8] {
+  days = range_list(0, terms.weeks)
+    .filter(week => week >= release.week and release.shutdown_weeks.has(week))
+    .map(week => "{terms.first_day(week)}")
+  if days.size == 0 { return "" }
+  "Shutdown weeks: ".bytes + days.join(", ") + ".\n"
+}
+
 // All of these statements, with nothing between them.
 pub spec fn account(terms: Terms, release: Release) -> [u8] {
   balance(terms, release)
     + shortages(terms, release)
     + count(terms, release)
     + safety_stock(terms, release)
+    + shutdown(terms, release)
 }
