@@ -42,6 +42,17 @@ grep -qF 'Count of 2025-06-04: 1,000,000,000. By the records: 99,979,245,200,000
 grep -qF 'No shortages' out
 "$PROGRAM" history counted | grep -qF 'counted 1,000,000,000; safety stock 1,000,000,000'
 
+# The longest shutdown that can be covered, with each week given a hundred times.
+"$PROGRAM" new closed --part P --supplier S --start 2025-01-01 --weeks 53 --pack 1 \
+  --frozen 4 --flexible 8 --percent 100 --price 1000000000 --material-cost 1000000000 > out
+shutdown=$(for _ in $(seq 100); do sed 1d weeks; done | paste -sd, -)
+"$PROGRAM" issue closed --demand demand --shutdown "$shutdown" --date 2025-01-01 > out
+grep -qF 'No shortages' out
+grep -qxF "Shutdown weeks: $(sed 1d weeks | paste -sd, - | sed 's/,/, /g')." out
+"$PROGRAM" show closed --csv | grep -qF 'P,1,2025-01-01,frozen,50000000000,'
+"$PROGRAM" agree closed --week 2025-01-01 --quantity 0 --reference call --date 2025-01-01 > out
+grep -qF '50,000,000,000 short by the end of the week of 2025-12-31' out
+
 [ "$("$PROGRAM" show book --csv | wc -l)" -eq 54 ]
 [ "$("$PROGRAM" history book | wc -l)" -eq 60 ]
 echo "the largest agreement took $(( $(date +%s) - start )) s"
