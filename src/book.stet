@@ -210,6 +210,16 @@ pub fn Book.issue(
     @releases.last() is some(last) and has_shutdown(@terms, last, old @releases, shutdown)
   }
 
+  // Nothing is called off from a closed supplier, unless an earlier release binds that week.
+  spec first_forecast = own_week + (old @terms).frozen_weeks + (old @terms).flexible_weeks
+  claim if succeeds {
+    @releases.last() is some(last) and every week, packs in last.packs {
+      if last.shutdown_weeks.has(week) and packs > 0 {
+        week < first_forecast and not (old @releases).is_empty()
+      }
+    }
+  }
+
   // Once a schedule has stood into a later week, no date gets around what's permitted today.
   claim if succeeds and has_stood and dates.effective.day_number() <= dates.entered.day_number() {
     @releases.last() is some(last) and is_permitted(@terms, old @releases, today, last.packs)
@@ -260,6 +270,10 @@ pub fn Book.issue(
     count,
     safety_stock,
     shutdown_weeks,
+  }
+
+  prove if @releases.last() is some(before) {
+    keeps_percentage(@terms, @releases[next.baseline], before, next)
   }
 
   if not @would_repeat(next) { @releases.push(next) }
@@ -466,6 +480,16 @@ fn Book.count_in_force(self, counted: Quantity?, now: Week, updated: Ledger) -> 
 // Returns the weeks of these days, or else the last ones. They're sorted and listed once, so that
 // another way of giving the same weeks makes no new release.
 fn Book.shutdown_in_force(self, shutdown: List<time.Date>?) -> List<Week> {
+  claim if succeeds {
+    every week in result { @terms.has_week(week) }
+  }
+
+  claim if succeeds and shutdown is some(days) {
+    every week in 0..@terms.weeks {
+      result.has(week) == any day in days { @terms.week_of(day) == week }
+    }
+  }
+
   days = shutdown else return @releases.last()?.shutdown_weeks else []
   var weeks = days.map(day => @terms.week_of(day))
   if not weeks.all(week => @terms.has_week(week)) { fail Refusal.shutdown_outside_agreement }

@@ -262,14 +262,17 @@ fn safety_lines(terms: Terms, release: Release) -> Text {
 fn shutdown_line(terms: Terms, release: Release) -> Text {
   claim result == statements.shutdown(terms, release)
 
-  var days = List<Text>()
+  var days = ""
   for week in 0..terms.weeks {
+    invariant days == statements.shutdown_days(terms, release, week)
+
     if week >= release.week and release.shutdown_weeks.has(week) {
-      days.push("{terms.first_day(week)}")
+      if not days.is_empty() { days.add(", ") }
+      days.add("{terms.first_day(week)}")
     }
   }
 
-  if days.is_empty() { "" } else { "Shutdown weeks: {days.join(", ")}.\n" }
+  if days.is_empty() { "" } else { "Shutdown weeks: {days}.\n" }
 }
 
 fn liability_lines(book: Book, at: Size) -> Text {

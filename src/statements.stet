@@ -92,13 +92,22 @@ pub spec fn safety_stock(terms: Terms, release: Release) -> [u8] {
   "Safety stock: ".bytes + decimal_with_commas(release.safety_stock) + ".\n" + lines
 }
 
-// The first day of each shutdown week from the release's own on, in order, if there are any.
+// The first day of each shutdown week that's before `end` and isn't past, in order.
+pub spec fn shutdown_days(terms: Terms, release: Release, end: Int) -> [u8] {
+  if not (0 < end <= terms.weeks) { return "" }
+
+  week = end - 1
+  earlier = shutdown_days(terms, release, week)
+  if week < release.week or not release.shutdown_weeks.has(week) { return earlier }
+
+  separator = if earlier.size == 0 { "" } else { ", " }
+  earlier + separator + "{terms.first_day(week)}"
+}
+
+// Every shutdown week from the release's own on, if there are any.
 pub spec fn shutdown(terms: Terms, release: Release) -> [u8] {
-  days = range_list(0, terms.weeks)
-    .filter(week => week >= release.week and release.shutdown_weeks.has(week))
-    .map(week => "{terms.first_day(week)}")
-  if days.size == 0 { return "" }
-  "Shutdown weeks: ".bytes + days.join(", ") + ".\n"
+  days = shutdown_days(terms, release, terms.weeks)
+  if days.size == 0 { "" } else { "Shutdown weeks: ".bytes + days + ".\n" }
 }
 
 // All of these statements, with nothing between them.
