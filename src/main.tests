@@ -518,6 +518,36 @@ test "a book that was saved before there were counts has none, and no safety sto
   })
 }
 
+test "a late shutdown says how many parts are still counted on in its weeks" with scenarios {
+  in_second_week(() => {
+    issued =
+      output_of("issue book --demand steady --shutdown 2026-01-12,2026-02-02 --date 2026-01-05")
+    expect issued.contains("""
+      No shortages, if all that's still to deliver arrives.
+      Shutdown weeks: 2026-01-12, 2026-02-02.
+        100 still to deliver in the closed week of 2026-01-12, and counted as arriving
+        80 still to deliver in the closed week of 2026-02-02, and counted as arriving
+
+      Material
+      """)
+    _ = output_of("issue book --demand steady --receipts receipts --shutdown none")
+    expect output_of("show book --release 2") == issued
+  })
+}
+
+test "a backlog is among them if the release's own week is closed" with scenarios {
+  in_second_week(() => {
+    _ = output_of("issue book --demand steady --receipts receipts --shutdown 2026-01-12,2026-01-19")
+    expect output_of("agree book --week 2026-01-12 --quantity 1200 --reference call").contains("""
+      Shutdown weeks: 2026-01-12, 2026-01-19.
+        1,205 still to deliver in the closed week of 2026-01-12, and counted as arriving
+        100 still to deliver in the closed week of 2026-01-19, and counted as arriving
+
+      Material
+      """)
+  })
+}
+
 test "six weeks with an old file, a Friday file and two agreements" with scenarios {
   with_tool(() => {
     expect output_of(
