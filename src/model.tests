@@ -266,6 +266,7 @@ pub fn Model.report(self, at: Int) -> List<Text> {
     + @count(release)
     + @safety(release)
     + shutdown_line(release)
+    + @closed_deliveries(release)
     + @costs(at)
 }
 
@@ -354,6 +355,20 @@ fn shutdown_line(release: Issued) -> List<Text> {
   }
 
   if days.is_empty() { [] } else { ["Shutdown weeks:{days}."] }
+}
+
+fn Model.closed_deliveries(self, release: Issued) -> List<Text> {
+  var lines = List<Text>()
+  for week, is_shut in release.is_shut {
+    backlog = if week == release.week() { @owed_before(release, week) } else { 0 }
+    owed = @to_deliver(release, week) + backlog
+    if is_shut and week >= release.week() and owed > 0 {
+      day = date_of(7 * week)
+      lines.push("{owed} still to deliver in the closed week of {day} and counted as arriving")
+    }
+  }
+
+  lines
 }
 
 // Goes through the parts one at a time, so that each is counted under one heading at most.

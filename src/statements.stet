@@ -2,7 +2,7 @@
 
 import ./book { Release }
 import ./supply { stock_after, target_after }
-import ./terms { Terms }
+import ./terms { Packs, Terms }
 
 // The parts of every week whose seven days were over before the release's date.
 pub spec fn parts_due(terms: Terms, release: Release) -> Int {
@@ -110,6 +110,34 @@ pub spec fn shutdown(terms: Terms, release: Release) -> [u8] {
   if days.size == 0 { "" } else { "Shutdown weeks: ".bytes + days + ".\n" }
 }
 
+// How much lower the stock at the end of a week would be if nothing more arrived. The report shows
+// no stock for a past week, so that counts on nothing.
+pub spec fn counted_on(terms: Terms, release: Release, week: Int) -> Int {
+  if not (0 <= week < release.packs.size and release.week <= week < release.demand.size) {
+    return 0
+  }
+
+  stock_after(terms, release.packs, release.outlook(), week)
+    - stock_after(terms, release.packs.map(_ => Packs(0)), release.outlook(), week)
+}
+
+// The line for one week, which is empty unless the stock counts on parts from a closed supplier.
+pub spec fn closed_delivery(terms: Terms, release: Release, week: Int) -> [u8] {
+  if not (0 <= week < terms.weeks and release.shutdown_weeks.has(week)) { return "" }
+
+  arriving = counted_on(terms, release, week) - counted_on(terms, release, week - 1)
+  if arriving == 0 { return "" }
+
+  "  ".bytes
+    + decimal_with_commas(arriving)
+    + " still to deliver in the closed week of {terms.first_day(week)}, and counted as arriving\n"
+}
+
+// Every shutdown week in which the stock counts on parts arriving, in order.
+pub spec fn closed_deliveries(terms: Terms, release: Release) -> [u8] {
+  range_list(0, terms.weeks).flat_map(week => closed_delivery(terms, release, week))
+}
+
 // All of these statements, with nothing between them.
 pub spec fn account(terms: Terms, release: Release) -> [u8] {
   balance(terms, release)
@@ -117,4 +145,5 @@ pub spec fn account(terms: Terms, release: Release) -> [u8] {
     + count(terms, release)
     + safety_stock(terms, release)
     + shutdown(terms, release)
+    + closed_deliveries(terms, release)
 }
