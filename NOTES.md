@@ -2,10 +2,7 @@
 
 ## Open questions about the spec
 
-- **Should a shutdown cancel what's already committed?** The ticket on shutdowns says that a new schedule
-  calls off nothing in a shutdown week, but doesn't lift rules 1 and 2, so they win. A frozen shutdown
-  week keeps its quantity, and a flexible one falls only by the percentage, until `agree` cuts it. Stock
-  counts what's left as arriving, and the report has no warning of that, since the ticket gives its lines.
+None.
 
 ## Rules that must always hold
 
@@ -27,6 +24,7 @@
 12. Nothing from before a count is counted again: a late delivery note dated before it lowers what's
     owed without adding stock, and restating earlier demand moves no stock.
 13. A saved release always shows the figures that it was issued with, whatever I enter later.
+14. Whenever a report counts on parts arriving in a shutdown week, it tells me how many.
 
 ## Other rules
 
@@ -53,6 +51,7 @@
 - A new schedule gives a shutdown week the least that's permitted. That's nothing in a forecast week or
   a first release, the bottom of the percentage in a flexible week, and the last quantity in a week
   that's past, frozen or was agreed in the current week. `agree` takes no account of shutdowns.
+- A shutdown cancels no commitment, and the stock counts what's left in its weeks as arriving.
 - The shutdown weeks stay in force until a list is given again, which replaces them all. They have to be
   weeks of the agreement, and that refusal comes last. Past weeks may be listed, and adding or dropping
   even one of those makes a new release.

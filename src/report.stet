@@ -181,6 +181,7 @@ fn account_lines(terms: Terms, release: Release) -> Text {
     + count_line(terms, release)
     + safety_lines(terms, release)
     + shutdown_line(terms, release)
+    + closed_delivery_lines(terms, release)
 }
 
 fn balance_lines(terms: Terms, release: Release) -> Text {
@@ -273,6 +274,32 @@ fn shutdown_line(terms: Terms, release: Release) -> Text {
   }
 
   if days.is_empty() { "" } else { "Shutdown weeks: {days}.\n" }
+}
+
+fn closed_delivery_lines(terms: Terms, release: Release) -> Text {
+  proved require release.packs.size == terms.weeks and release.demand.size == terms.weeks
+  claim result == statements.closed_deliveries(terms, release)
+
+  open = supply.still_to_deliver(terms, release.packs, release.received)
+  var lines = ""
+  for week in 0..terms.weeks {
+    invariant lines
+      == range_list(0, week).flat_map(done => statements.closed_delivery(terms, release, done))
+
+    // A backlog is taken to arrive in the release's own week.
+    arriving = if week == release.week { open[..week + 1].sum() } else { open[week] }
+    prove statements.counted_on(terms, release, week)
+        - statements.counted_on(terms, release, week - 1)
+      == if week < release.week { 0 } else { arriving }
+    prove arriving >= 0
+    if week >= release.week and release.shutdown_weeks.has(week) and arriving > 0 {
+      lines.add(
+        "  {arriving.with_commas()} still to deliver in the closed week of {terms.first_day(week)}, and counted as arriving\n"
+      )
+    }
+  }
+
+  lines
 }
 
 fn liability_lines(book: Book, at: Size) -> Text {

@@ -108,7 +108,10 @@ test "once the agreement has ended, the count and the safety stock follow the ba
 test "the shutdown weeks come last, in order, from the release's own on" {
   (now, line) = each(
     (-1, "Shutdown weeks: 2026-01-05, 2026-01-26, 2026-02-16.\n"),
-    (3, "Shutdown weeks: 2026-01-26, 2026-02-16.\n"),
+    (
+      3,
+      "Shutdown weeks: 2026-01-26, 2026-02-16.\n  410 still to deliver in the closed week of 2026-01-26, and counted as arriving\n",
+    ),
     (4, "Shutdown weeks: 2026-02-16.\n"),
     (7, ""),
     (8, ""),
