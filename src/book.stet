@@ -2,6 +2,7 @@
 
 import json { Json }
 import time
+import ./inputs { Demand }
 import ./ledger { Ledger, Receipt }
 import ./planner { Allowance, is_allowed }
 import ./promises {
@@ -140,13 +141,13 @@ pub fn Book.new(terms: Terms) -> Book { Book { terms, releases: [], ledger: Ledg
 pub fn Book.issue(
   edit self,
   dates: Dates,
-  fresh: [Quantity?],
+  fresh: Demand,
   receipts: [Receipt] = [],
   counted: Quantity? = none,
   safety: Quantity? = none,
   shutdown: List<time.Date>? = none,
 ) {
-  require fresh.size == @terms.weeks
+  require fresh.by_week.size == @terms.weeks
   claim @terms == old @terms and @releases.starts_with(old @releases)
   claim if fails { identical(self, old self) }
   claim @releases.size <= (old @releases).size + 1
@@ -176,7 +177,7 @@ pub fn Book.issue(
     == ((old self).is_in_order(dates)
       and not (has_stood and own_week < today)
       and (own_week >= @terms.weeks - 1
-        or any week, listed in fresh { week >= own_week and listed is not none })
+        or any week, listed in fresh.by_week { week >= own_week and listed is not none })
       and (old @ledger).accepts(receipts, (old self).earliest_delivery(dates), dates.effective)
       and (old @ledger).total_with(receipts) >= 0
       and (counted is none or 0 <= own_week < @terms.weeks)
@@ -191,7 +192,7 @@ pub fn Book.issue(
       and last.dates.effective == dates.effective
       and last.agreement is none
       and last.received == (old @ledger).total_with(receipts)
-      and has_demand(last, old @releases, fresh)
+      and has_demand(last, old @releases, fresh.by_week)
       and last.safety_stock == (safety else (old @releases).last()?.safety_stock else 0)
       and is_best(@terms, old @releases, last)
   }
@@ -228,14 +229,14 @@ pub fn Book.issue(
   // The demand of a week whose first day has come changes only if that week is listed.
   spec days_in = dates.effective.day_number() - (old @terms).start.day_number()
   claim if (old @releases).last() is some(before) and @releases.last() is some(last) {
-    every week, listed in fresh {
+    every week, listed in fresh.by_week {
       if 7 * week <= days_in and listed is none { last.demand[week] == before.demand[week] }
     }
   }
 
   // While a week is still to come, nothing is planned from a list of only weeks that are over.
   claim if succeeds and days_in < 7 * (@terms.weeks - 1) {
-    any week, listed in fresh { listed is not none and days_in < 7 * week + 7 }
+    any week, listed in fresh.by_week { listed is not none and days_in < 7 * week + 7 }
   }
 
   // It authorizes material for the weeks before the horizon, and for no others.
@@ -247,12 +248,12 @@ pub fn Book.issue(
 
   now = @week_for(dates)
   @refuse_past_week(dates)
-  @refuse_stale_demand(fresh, now)
+  @refuse_stale_demand(fresh.by_week, now)
   updated = @ledger.including(receipts, @earliest_delivery(dates), dates.effective)
   total = updated.total()
   if total < 0 { fail ledger.Problem.negative_total }
   received = Received.of(total) else panic("a billion receipts don't fit in memory")
-  demand = @updated_demand(fresh, now)
+  demand = @updated_demand(fresh.by_week, now)
   count = @count_in_force(counted, now, updated)
   safety_stock = safety else @releases.last()?.safety_stock else 0
   shutdown_weeks = @shutdown_in_force(shutdown)

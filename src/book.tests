@@ -51,9 +51,9 @@ test "skipped weeks don't save up their allowances" {
 
 test "past and current demand is kept unless it's listed again" {
   var book = sample_book()
-  book.issue(in_week(2), [none, 70, none, 40, none, none, none, none])
+  book.issue(in_week(2), Demand { by_week: [none, 70, none, 40, none, none, none, none] })
   expect book.releases[1].demand == [100, 70, 100, 40, 0, 0, 0, 0]
-  book.issue(in_week(2), [none, none, 0, none, none, none, none, none])
+  book.issue(in_week(2), Demand { by_week: [none, none, 0, none, none, none, none, none] })
   expect book.releases[2].demand == [100, 70, 0, 0, 0, 0, 0, 0]
 }
 
@@ -66,7 +66,7 @@ test "a first release has no demand to keep" {
 test "demand has to list a week from the current one on, even if only with 0" {
   var book = Book.new(sample_terms())
   expect book.issue(in_week(-1), steady(100, first: 8)) fails :stale_demand
-  third_week: List<Quantity?> = [none, none, 0, none, none, none, none, none]
+  third_week = Demand { by_week: [none, none, 0, none, none, none, none, none] }
   for dates in [in_week(-1), in_week(2, 6)] { book.issue(dates, third_week) }
   expect book.issue(each(in_week(3), in_week(6, 6)), third_week) fails :stale_demand
 }
@@ -192,21 +192,21 @@ test "repeating a command makes no second release" {
 test "a week isn't raised for parts that have arrived, if that would bring more than is needed" {
   var book = sample_book()
   early = receipt("A", "2026-01-06", 400)
-  book.issue(in_week(0, 1), [100, 100, 200, 0, 0, 0, 0, 0], [early])
+  book.issue(in_week(0, 1), Demand { by_week: [100, 100, 200, 0, 0, 0, 0, 0] }, [early])
   expect last_packs(book) == [10, 10, 8, 8, 8, 0, 0, 0]
 }
 
 test "otherwise parts that came early stay in the weeks that need them" {
   var book = sample_book()
   early = receipt("A", "2026-01-06", 400)
-  book.issue(in_week(0, 1), [100, 100, 120, 100, 100, 100, 0, 0], [early])
+  book.issue(in_week(0, 1), Demand { by_week: [100, 100, 120, 100, 100, 100, 0, 0] }, [early])
   expect last_packs(book) == [10, 10, 12, 10, 10, 10, 0, 0]
 }
 
 test "a short week isn't raised if even its most has already arrived" {
   var book = sample_book()
   early = receipt("A", "2026-01-06", 320)
-  book.issue(in_week(0, 1), [100, 100, 150, 0, 0, 0, 0, 0], [early])
+  book.issue(in_week(0, 1), Demand { by_week: [100, 100, 150, 0, 0, 0, 0, 0] }, [early])
   expect last_packs(book) == [10, 10, 8, 8, 8, 0, 0, 0]
 }
 
@@ -237,7 +237,7 @@ test "a late note is part of the count only if it's dated before the counted wee
 
 test "restating demand from before a count moves no stock and no quantity" (restated: Quantity) {
   var book = counted_book(), demand = steady(100)
-  demand[0] = restated
+  demand.by_week[0] = restated
   book.issue(in_week(1, 3), demand)
   expect last_stock(book)[1..] == last_stock(counted_book())[1..]
   expect last_packs(book) == last_packs(counted_book())
@@ -277,7 +277,7 @@ test "a count may write off more than any one week can hold" {
 
 test "a safety stock is bought at once, and run down as demand ends" {
   var book = Book.new(sample_terms())
-  book.issue(in_week(0), [100, 100, 100, 100, 20, 10, 0, 0], safety: 45)
+  book.issue(in_week(0), Demand { by_week: [100, 100, 100, 100, 20, 10, 0, 0] }, safety: 45)
   expect last_packs(book) == [15, 10, 10, 8, 0, 0, 0, 0]
   expect last_stock(book) == [50, 50, 50, 30, 10, 0, 0, 0]
 }

@@ -1,5 +1,6 @@
 import time
 import ./book { Book, Dates }
+import ./inputs { Demand }
 import ./ledger { Movement, Receipt }
 import ./terms { Name, Packs, Quantity, Terms }
 
@@ -37,8 +38,8 @@ pub fn in_week(week: Int, day: Int = 0) -> Dates {
 pub fn days_in(weeks: [Int]) -> List<time.Date> { weeks.map(week => in_week(week, 2).effective) }
 
 // The same demand in every week of the sample agreement from `first` on.
-pub fn steady(quantity: Quantity, first: Int = 0) -> List<Quantity?> {
-  List.filled_by(8, week => if week >= first { some(quantity) } else { none })
+pub fn steady(quantity: Quantity, first: Int = 0) -> Demand {
+  Demand { by_week: List.filled_by(8, week => if week >= first { some(quantity) } else { none }) }
 }
 
 // The sample agreement, with a first release of ten packs a week.

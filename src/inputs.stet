@@ -11,9 +11,10 @@ data DemandRow { date: time.Date, quantity: Quantity }
 DemandRow is csv.Csv
 
 pub data Demand {
-  by_week: List<Quantity?>,  // None for a week that has no rows.
-  outside: Int,              // Parts that are wanted before or after the agreement.
-  other_parts: Int,          // How many rows were about other parts.
+  by_week: List<Quantity?>,   // None for a week that has no rows.
+  goes_beyond: Bool = false,  // Whether any row, even one with 0, is dated after the agreement.
+  outside: Int = 0,           // Parts that are wanted before or after the agreement.
+  other_parts: Int = 0,       // How many rows were about other parts.
 }
 
 pub data Receipts { rows: List<Receipt> = [], other_parts: Int = 0 }
@@ -45,7 +46,8 @@ pub fn read_demand(terms: Terms, text: Str) -> Demand {
   if rows.is_empty() { fail Problem.no_demand }
 
   (by_week, outside) = add_up(terms, rows)
-  Demand { by_week, outside, other_parts }
+  last_day = terms.last_day()
+  Demand { by_week, goes_beyond: rows.any(row => row.date > last_day), outside, other_parts }
 }
 
 spec fn is_in_week(terms: Terms, row: DemandRow, week: Int) -> Bool {

@@ -2,8 +2,23 @@ import ./helpers { Slip, receipt, respelled, sample_terms }
 
 test "demand is added up by week, in any order" {
   text = "date,quantity\n2026-01-19,0\n2026-01-11,5\n2026-01-05,7\n2026-01-04,1\n2026-03-02,20\n"
-  expect read_demand(sample_terms(), text)
-    == Demand { by_week: [12, none, 0, none, none, none, none, none], outside: 21, other_parts: 0 }
+  expect read_demand(sample_terms(), text) == Demand {
+    by_week: [12, none, 0, none, none, none, none, none],
+    goes_beyond: true,
+    outside: 21,
+    other_parts: 0,
+  }
+}
+
+test "demand goes beyond the agreement if any row for this part does, even with 0" {
+  (row, goes_beyond) = each(
+    ("BR-7,2026-03-02,0", true),
+    ("BR-7,2026-03-01,5", false),
+    ("BR-7,2026-01-04,5", false),
+    ("OIL,2026-03-02,5", false),
+  )
+  text = "part,date,quantity\n{row}\nBR-7,2026-01-05,1\n"
+  expect read_demand(sample_terms(), text).goes_beyond == goes_beyond
 }
 
 test "a spreadsheet's export is read, without its other parts and columns" {

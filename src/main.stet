@@ -48,7 +48,7 @@ fn run(command: Command) -> Text {
 fn issue(path: Path, options: Issue) -> Text {
   claim if options.dry_run { io.update never called }
   claim before Book.issue(_, _, fresh, _, _, _, _) {
-    last inputs.read_demand returned given and fresh == given.by_week
+    last inputs.read_demand returned given and fresh == given
   }
 
   // The book gets the receipts that were read, and only a dry run is dated after today.
@@ -87,7 +87,7 @@ fn issue(path: Path, options: Issue) -> Text {
   var warning = ""
   if options.dry_run {
     saved_count = current.releases.size
-    current.issue(dates, demand.by_week, receipts.rows, options.count, options.safety, shutdown)
+    current.issue(dates, demand, receipts.rows, options.count, options.safety, shutdown)
     warning = if current.releases.size == saved_count {
       "Dry run: this would make no new release.\n"
     } else {
@@ -97,7 +97,7 @@ fn issue(path: Path, options: Issue) -> Text {
     refuse_future(dates)
     current = storage.update(path, (edit latest) => {
       if latest.terms != current.terms { fail error.other("the book was replaced during this run") }
-      latest.issue(dates, demand.by_week, receipts.rows, options.count, options.safety, shutdown)
+      latest.issue(dates, demand, receipts.rows, options.count, options.safety, shutdown)
     })
   }
 

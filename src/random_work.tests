@@ -4,6 +4,7 @@
 import ./book { Book }
 import ./export
 import ./helpers { in_week, sample_terms }
+import ./inputs { Demand }
 import ./ledger { Receipt }
 import ./model { Model, Options, Request, date_of, plain_lines, weeks }
 import ./report
@@ -133,7 +134,7 @@ fn carry_out(edit real: Book, request: Request) -> Bool {
     match request {
       :issue(day, demand, receipts, options) => real.issue(
         in_week(0, day),
-        demand,
+        Demand { by_week: demand },
         receipts,
         options.count,
         options.safety,

@@ -73,7 +73,7 @@ test "a count is set against the records, which ignore earlier counts" {
     (2100, 1500, "1,500. By the records: -2,000. Difference: +3,500."),
   )
   var book = sample_book(), demand = steady(100)
-  demand[0] = used
+  demand.by_week[0] = used
   book.issue(in_week(0), demand, counted: 77)
   book.issue(in_week(1, 3), demand, [receipt("A", "2026-01-11", 100)], counted)
   expect describe_last(book).contains("\nCount of 2026-01-12: {figures}\n\nMaterial")
@@ -81,7 +81,7 @@ test "a count is set against the records, which ignore earlier counts" {
 
 test "a week that's below target is listed if its stock is zero, but not if it's short or past" {
   var book = sample_book()
-  book.issue(in_week(1), [100, 100, 101, 79, 75, 100, 100, 100], safety: 45)
+  book.issue(in_week(1), Demand { by_week: [100, 100, 101, 79, 75, 100, 100, 100] }, safety: 45)
   expect describe_last(book).contains("""
       1 short by the end of the week of 2026-01-19
     Safety stock: 45.
@@ -157,9 +157,8 @@ test "any terms and any demand can be described" (
 ) {
   var book = Book.new(terms)
   for (day, demand) in [(terms.start, first), (terms.first_day(week), second)] {
-    book.issue(Dates { effective: day, entered: day }, demand[..terms.weeks]) catch :stale_demand {
-      continue
-    }
+    listed = Demand { by_week: demand[..terms.weeks] }
+    book.issue(Dates { effective: day, entered: day }, listed) catch :stale_demand { continue }
 
     expect describe_last(book).contains("Most ever authorized")
   }
@@ -173,7 +172,7 @@ test "so can any count and any safety stock" (
   week: WeekCount,
 ) {
   var book = Book.new(terms)
-  listed = demand[..terms.weeks].map(parts => some(parts))
+  listed = Demand { by_week: demand[..terms.weeks].map(parts => some(parts)) }
   for day in [terms.start, terms.first_day(week % terms.weeks)] {
     book.issue(Dates { effective: day, entered: day }, listed, [], counted, safety)
     expect describe_last(book).contains("Count of {day}: {counted.with_commas()}.")
