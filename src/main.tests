@@ -548,6 +548,23 @@ test "a backlog is among them if the release's own week is closed" with scenario
   })
 }
 
+test "a demand file that stops early is refused, and not even its receipts are saved"
+    with scenarios {
+  in_second_week(() => {
+    issue = "issue book --demand short --receipts receipts{each("", " --dry-run")}"
+    three_weeks = "date,quantity\n2026-01-05,100\n2026-01-12,100\n2026-01-19,100\n"
+    saved = read_file("book")
+    write_file("short", three_weeks)
+    expect run_command(issue) == refused(
+      "the demand stops before the week of 2026-02-23. If nothing is needed then, give that week a row with 0"
+    )
+    expect read_file("book") == saved
+
+    write_file("short", "{three_weeks}{each("2026-02-23", "2026-03-02", "9999-12-31")},0\n")
+    expect output_of(issue).contains("2026-02-23  forecast       0         0    -100")
+  })
+}
+
 test "six weeks with an old file, a Friday file and two agreements" with scenarios {
   with_tool(() => {
     expect output_of(
