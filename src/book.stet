@@ -7,7 +7,7 @@ import ./ledger { Ledger, Receipt }
 import ./planner { Allowance, is_allowed }
 import ./promises {
   authorizes_firm_weeks, has_count, has_demand, has_shutdown, is_best, is_candidate, is_during,
-  is_permitted, opening, permits,
+  is_permitted, opening, permits, reaches,
 }
 import ./supply { Count, Outlook }
 import ./terms { Name, NetReceived, Packs, Quantity, Received, Terms, Week, WeekCount }
@@ -231,6 +231,13 @@ pub fn Book.issue(
   claim if (old @releases).last() is some(before) and @releases.last() is some(last) {
     every week, listed in fresh.by_week {
       if 7 * week <= days_in and listed is none { last.demand[week] == before.demand[week] }
+    }
+  }
+
+  // A week only loses demand if the file gets as far as that week.
+  claim if (old @releases).last() is some(before) and @releases.last() is some(last) {
+    every week in 0..@terms.weeks {
+      if last.demand[week] < before.demand[week] { reaches(fresh, week) }
     }
   }
 

@@ -1105,7 +1105,8 @@ fn command_for(request: Request) -> Text {
     :issue(day, demand, receipts, options) => {
       // The row from last year keeps the file from being empty. Each week is split over two days.
       var rows = "date,quantity\n2025-01-01,0\n", notes = "note,date,quantity\n"
-      for week, listed in demand {
+      if demand.goes_beyond { rows.add("2026-03-02,0\n") }
+      for week, listed in demand.by_week {
         parts = listed else continue
         rows.add("{date_of(7 * week + 6)},{parts / 3}\n{date_of(7 * week)},{parts - parts / 3}\n")
       }

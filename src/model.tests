@@ -2,6 +2,7 @@
 
 import time
 import ./helpers { in_week }
+import ./inputs { Demand }
 import ./ledger { Receipt }
 import ./terms { Price, Quantity, Terms }
 
@@ -10,7 +11,7 @@ const ample = 200  // More packs than any generated demand needs.
 
 // Every day is counted from the start of the agreement.
 pub type Request =
-  | issue(day: Int, demand: List<Quantity?>, receipts: List<Receipt>, options: Options)
+  | issue(day: Int, demand: Demand, receipts: List<Receipt>, options: Options)
   | agree(day: Int, about_day: Int, parts: Quantity)
 
 pub data Options {
@@ -49,7 +50,7 @@ pub fn Model.apply(edit self, request: Request) -> Bool {
   next = match request {
     :issue(day, listed, receipts, options) => {
       if not (@accepts_day(day) and @accepts_receipts(day, receipts)) { return false }
-      if is_stale(day, listed) { return false }
+      if is_stale(day, listed.by_week) or @stops_early(day, listed) { return false }
       if options.count is not none and not (0 <= day < 7 * weeks) { return false }
       if options.shutdown is some(dates)
           and dates.any(date => date < date_of(0) or date >= date_of(7 * weeks)) {
@@ -57,7 +58,7 @@ pub fn Model.apply(edit self, request: Request) -> Bool {
       }
 
       for receipt in receipts { @receipts.push_unique(receipt) }
-      @planned(day, listed, options)
+      @planned(day, listed.by_week, options)
     }
     :agree(day, about_day, parts) => {
       week = about_day.floor_div(7)
@@ -86,6 +87,18 @@ fn is_stale(day: Int, listed: [Quantity?]) -> Bool {
   if day >= 7 * (weeks - 1) { return false }
   latest = listed.find_last_where(parts => parts is not none) else return true
   7 * latest + 6 < day
+}
+
+fn Model.stops_early(self, day: Int, listed: Demand) -> Bool {
+  last = @issued.last() else return false
+  needed = last.demand.find_last_where(parts => parts > 0) else return false
+  latest_row = if listed.goes_beyond {
+    weeks
+  } else {
+    listed.by_week.find_last_where(parts => parts is not none) else -1
+  }
+
+  7 * needed > day and needed > latest_row
 }
 
 fn Model.accepts_receipts(self, day: Int, receipts: [Receipt]) -> Bool {
@@ -276,7 +289,7 @@ pub fn Model.output(self, request: Request) -> List<Text> {
   var lines = @report(at)
   :issue(day, listed, _, _) = request else return lines
   for week, kept in @issued[at].demand {
-    if 7 * week <= day < 7 * week + 7 and listed[week] is none and kept > 0 {
+    if 7 * week <= day < 7 * week + 7 and listed.by_week[week] is none and kept > 0 {
       what = "{parts(kept)} in the week of {date_of(7 * week)}"
       lines.push("Kept: demand for {what} which the file doesn't list")
     }

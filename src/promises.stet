@@ -3,6 +3,7 @@
 
 import time
 import ./book { Release }
+import ./inputs { Demand }
 import ./ledger { Ledger }
 import ./supply { is_never_further_below, is_never_shorter, never_brings_more }
 import ./terms { Packs, Quantity, Terms, Week }
@@ -71,6 +72,11 @@ pub spec fn has_demand(next: Release, releases: [Release], listed: [Quantity?]) 
       parts == 0
     }
   }
+}
+
+// The demand has a row in this week of the agreement, or at any time after it.
+pub spec fn reaches(fresh: Demand, week: Int) -> Bool {
+  fresh.goes_beyond or any later, listed in fresh.by_week { later >= week and listed is not none }
 }
 
 // The release has the given count, as of its own week. Without one, the last count stays in force.

@@ -29,6 +29,7 @@ pub data Setup {
   price: Cost,
   material_cost: Cost,
   first_day: FirstDay,
+  goes_beyond: Bool,  // Every demand file has a row after the agreement, so none stops early.
 }
 
 data Given { count: Parts? = none, safety: Parts? = none }
@@ -78,16 +79,20 @@ pub fn play(setup: Setup, steps: [Step], check: fn(Request, Bool, Model)) -> Mod
         continue
       }
       :issue(demand, quantity, given) =>
-        :issue(day, listed(demand), [Receipt { ..fresh, quantity }], given.options())
+        :issue(day, setup.listed(demand), [Receipt { ..fresh, quantity }], given.options())
       :issue_with_late_note(demand, quantity, days_late) => {
         late = Receipt { ..fresh, quantity, date: date_of(day - days_late) }
-        :issue(day, listed(demand), [late], Options {})
+        :issue(day, setup.listed(demand), [late], Options {})
       }
-      :issue_with_all_receipts(demand, quantity) =>
-        :issue(day, listed(demand), [Receipt { ..fresh, quantity }] + model.receipts, Options {})
+      :issue_with_all_receipts(demand, quantity) => :issue(
+        day,
+        setup.listed(demand),
+        [Receipt { ..fresh, quantity }] + model.receipts,
+        Options {},
+      )
       :issue_with_shutdown(demand, days) => {
         shutdown = days.filter_map(given => given.map(closed => date_of(closed)))
-        :issue(day, listed(demand), [fresh], Options { shutdown })
+        :issue(day, setup.listed(demand), [fresh], Options { shutdown })
       }
       :odd_issue(demand, oddity, by) => {
         known = model.receipts.get(by) else model.receipts.last() else fresh
@@ -102,7 +107,7 @@ pub fn play(setup: Setup, steps: [Step], check: fn(Request, Bool, Model)) -> Mod
 
         :issue(
           if oddity is :backdated { day - by } else { day },
-          listed(demand),
+          setup.listed(demand),
           receipts,
           Options {},
         )
@@ -120,7 +125,9 @@ pub fn play(setup: Setup, steps: [Step], check: fn(Request, Bool, Model)) -> Mod
   model
 }
 
-fn listed(demand: [Parts?]) -> List<Quantity?> { demand.map(as_quantity) }
+fn Setup.listed(self, demand: [Parts?]) -> Demand {
+  Demand { by_week: demand.map(as_quantity), goes_beyond: @goes_beyond }
+}
 
 fn Given.options(self) -> Options {
   Options { count: as_quantity(@count), safety: as_quantity(@safety) }
@@ -134,7 +141,7 @@ fn carry_out(edit real: Book, request: Request) -> Bool {
     match request {
       :issue(day, demand, receipts, options) => real.issue(
         in_week(0, day),
-        Demand { by_week: demand },
+        demand,
         receipts,
         options.count,
         options.safety,
