@@ -25,6 +25,7 @@ None.
     owed without adding stock, and restating earlier demand moves no stock.
 13. A saved release always shows the figures that it was issued with, whatever I enter later.
 14. Whenever a report counts on parts arriving in a shutdown week, it tells me how many.
+15. A demand file that stops early never wipes out the weeks after it.
 
 ## Other rules
 
@@ -53,8 +54,9 @@ None.
   that's past, frozen or was agreed in the current week. `agree` takes no account of shutdowns.
 - A shutdown cancels no commitment, and the stock counts what's left in its weeks as arriving.
 - The shutdown weeks stay in force until a list is given again, which replaces them all. They have to be
-  weeks of the agreement, and that refusal comes last. Past weeks may be listed, and adding or dropping
-  even one of those makes a new release.
+  weeks of the agreement. Past weeks may be listed, and adding or dropping even one of those makes a new
+  release.
+- The last two refusals are of a shutdown outside the agreement, and then of demand that stops early.
 - A week that's taken off the list is bound like any other, so a frozen or flexible week of zero stays
   at zero without a recorded agreement.
 - A return that's entered late, and dated before a count, raises what's owed and leaves the count alone.

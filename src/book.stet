@@ -7,7 +7,7 @@ import ./ledger { Ledger, Receipt }
 import ./planner { Allowance, is_allowed }
 import ./promises {
   authorizes_firm_weeks, has_count, has_demand, has_shutdown, is_best, is_candidate, is_during,
-  is_permitted, opening, permits, reaches,
+  is_permitted, opening, permits, reaches, stops_early,
 }
 import ./supply { Count, Outlook }
 import ./terms { Name, NetReceived, Packs, Quantity, Received, Terms, Week, WeekCount }
@@ -101,6 +101,7 @@ pub type Refusal =
   | stale_demand
   | count_outside_agreement
   | shutdown_outside_agreement
+  | demand_stops_early(needed: time.Date)
   | nothing_issued
   | outside_agreement(day: time.Date)
   | only_a_forecast(day: time.Date)
@@ -114,6 +115,7 @@ pub Refusal is Shown {
       :stale_demand => "can't use the demand: there's no row for this week or a later week of the agreement. If nothing is needed, give a row with 0"
       :count_outside_agreement => "a count has to be in a week of the agreement"
       :shutdown_outside_agreement => "a shutdown has to be in a week of the agreement"
+      :demand_stops_early(needed) => "the demand stops before the week of {needed}. If nothing is needed then, give that week a row with 0"
       :nothing_issued => "no schedule has been issued yet"
       :outside_agreement(day) => "the week of {day} is outside the agreement"
       :only_a_forecast(day) =>
@@ -170,8 +172,8 @@ pub fn Book.issue(
   spec has_stood =
     (old @releases).first() is some(first) and (old @terms).week_of(first.dates.entered) < today
 
-  // It's only refused for its date, its receipts, demand that lists no week from its own on, or a
-  // count or a shutdown outside the agreement.
+  // It's only refused for its date, its receipts, demand that lists no week from its own on, a
+  // count or a shutdown outside the agreement, or demand that stops before a later week's need.
   spec own_week = (old @terms).week_of(dates.effective)
   claim succeeds
     == ((old self).is_in_order(dates)
@@ -183,7 +185,8 @@ pub fn Book.issue(
       and (counted is none or 0 <= own_week < @terms.weeks)
       and if shutdown is some(days) {
         every day in days { is_during(@terms, day) }
-      })
+      }
+      and not stops_early(fresh, old @releases, own_week))
 
   // The release that stands has this date, these receipts, this demand and this safety stock, and
   // the best schedule.
@@ -264,6 +267,7 @@ pub fn Book.issue(
   count = @count_in_force(counted, now, updated)
   safety_stock = safety else @releases.last()?.safety_stock else 0
   shutdown_weeks = @shutdown_in_force(shutdown)
+  @refuse_short_demand(fresh, now)
   outlook = Outlook { demand, received, count, safety_stock }
   packs = supply.best_schedule(@terms, @allowances(now, shutdown_weeks), outlook)
   next = Release {
@@ -401,6 +405,18 @@ fn Book.refuse_stale_demand(self, fresh: [Quantity?], now: Week) {
   if now < @terms.weeks - 1 and fresh[@terms.weeks_before(now)..].all(listed => listed is none) {
     fail Refusal.stale_demand
   }
+}
+
+// A file that was cut short would wipe out the weeks after its latest row, and any of those that
+// then turned flexible would be stuck at zero.
+fn Book.refuse_short_demand(self, fresh: Demand, now: Week) {
+  require fresh.by_week.size == @terms.weeks
+  claim fails == stops_early(fresh, @releases, now)
+
+  last = @releases.last() else return
+  needed = last.demand.find_last_where(parts => parts > 0) else return
+  is_reached = fresh.goes_beyond or fresh.by_week[needed..].any(listed => listed is not none)
+  if needed > now and not is_reached { fail Refusal.demand_stops_early(@terms.first_day(needed)) }
 }
 
 // A receipt from before both the agreement and its first release belongs to some other order.

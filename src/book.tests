@@ -51,9 +51,9 @@ test "skipped weeks don't save up their allowances" {
 
 test "past and current demand is kept unless it's listed again" {
   var book = sample_book()
-  book.issue(in_week(2), Demand { by_week: [none, 70, none, 40, none, none, none, none] })
+  book.issue(in_week(2), Demand { by_week: [none, 70, none, 40, none, none, none, 0] })
   expect book.releases[1].demand == [100, 70, 100, 40, 0, 0, 0, 0]
-  book.issue(in_week(2), Demand { by_week: [none, none, 0, none, none, none, none, none] })
+  book.issue(in_week(2), Demand { by_week: [none, none, 0, 0, none, none, none, none] })
   expect book.releases[2].demand == [100, 70, 0, 0, 0, 0, 0, 0]
 }
 
@@ -75,6 +75,32 @@ test "from the last week on, demand needn't list any week" {
   var book = sample_book()
   book.issue(in_week(each(7, 8, 5000)), steady(100, first: 8), [receipt("A", "2026-01-07", 100)])
   expect book.releases[1].demand == book.releases[0].demand and book.releases[1].received == 100
+}
+
+test "demand has to reach the latest week that the last release needs" {
+  var book = sample_book()
+  book.issue(in_week(0), Demand { by_week: [100, 100, 100, 100, 0, 1, 0, 0] })
+  book.agree(in_week(0), day_in(1), 0, "mail")
+  five_weeks = Demand { by_week: [100, 100, 100, 100, 100, none, none, none] }
+  one_week = Demand { by_week: [100, none, none, none, none, none, none, none] }
+  for (dates, short) in [(in_week(0), one_week), (in_week(4, 6), five_weeks)] {
+    expect book.issue(dates, short) fails :demand_stops_early(time.Date {
+      year: 2026,
+      month: 2,
+      day: 9,
+    })
+  }
+
+  book.issue(in_week(4), Demand { by_week: [none, none, none, none, none, 0, none, none] })
+}
+
+test "any other refusal comes before that of demand which stops early" {
+  var book = sample_book()
+  short = Demand { by_week: [100, none, none, none, none, none, none, none] }
+  expect book.issue(in_week(-1), short) fails :before_last_release(_)
+  expect book.issue(in_week(1), short) fails :stale_demand
+  expect book.issue(in_week(0), short, [receipt("A", "2026-01-05", -1)]) fails :negative_total
+  expect book.issue(in_week(0), short, shutdown: days_in([8])) fails :shutdown_outside_agreement
 }
 
 test "a release can't be dated before the last one" {

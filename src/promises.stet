@@ -79,6 +79,12 @@ pub spec fn reaches(fresh: Demand, week: Int) -> Bool {
   fresh.goes_beyond or any later, listed in fresh.by_week { later >= week and listed is not none }
 }
 
+// The last release has demand in a week after `now`, which the fresh demand doesn't reach.
+pub spec fn stops_early(fresh: Demand, releases: [Release], now: Int) -> Bool {
+  releases.last() is some(last)
+    and any week, parts in last.demand { week > now and parts > 0 and not reaches(fresh, week) }
+}
+
 // The release has the given count, as of its own week. Without one, the last count stays in force.
 pub spec fn has_count(next: Release, releases: [Release], given: Quantity?) -> Bool {
   if given is some(parts) {

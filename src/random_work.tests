@@ -185,7 +185,15 @@ test "it also agrees after a large early delivery" (
   early: Delivered,
 ) {
   set_time_limit(120s)
-  movable = Setup { ..setup, frozen: setup.frozen / 2, flexible: 3, percent: 50, first_day: 0 }
+  movable = Setup {
+    ..setup,
+    frozen: setup.frozen / 2,
+    flexible: 3,
+    percent: 50,
+    first_day: 0,
+    goes_beyond: true,
+  }
+
   compare_with_model(movable, [:issue([some(8); 8], 0, Given {}), :issue(demand, early, Given {})])
 }
 
@@ -198,7 +206,7 @@ test "it also agrees when a note comes late, with any count and safety stock" (
   days_late: Slot,
 ) {
   set_time_limit(120s)
-  compare_with_model(Setup { ..setup, first_day: 3 }, [
+  compare_with_model(Setup { ..setup, first_day: 3, goes_beyond: true }, [
     :issue([some(8); 8], delivered[0], Given {}),
     :skip(1),
     :issue([some(8); 8], delivered[1], given),
@@ -216,7 +224,7 @@ test "it also agrees as a shutdown is given, changed and agreed on" (
   agreed: Parts,
 ) {
   set_time_limit(120s)
-  compare_with_model(Setup { ..setup, first_day: 0 }, [
+  compare_with_model(Setup { ..setup, first_day: 0, goes_beyond: true }, [
     :issue_with_shutdown([some(12); 8], [7 * closed[0][0], 7 * closed[0][1] + 6, none]),
     :skip(1),
     :issue_with_shutdown([some(12); 8], [7 * closed[1][0], 7 * closed[1][1] + 6, none]),

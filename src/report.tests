@@ -157,7 +157,7 @@ test "any terms and any demand can be described" (
 ) {
   var book = Book.new(terms)
   for (day, demand) in [(terms.start, first), (terms.first_day(week), second)] {
-    listed = Demand { by_week: demand[..terms.weeks] }
+    listed = Demand { by_week: demand[..terms.weeks], goes_beyond: true }
     book.issue(Dates { effective: day, entered: day }, listed) catch :stale_demand { continue }
 
     expect describe_last(book).contains("Most ever authorized")
