@@ -565,6 +565,43 @@ test "a demand file that stops early is refused, and not even its receipts are s
   })
 }
 
+test "issue says when part of a week replaces the whole, and only that run does" with scenarios {
+  in_second_week(() => {
+    move_clock(2 * 24h)
+    write_file("friday", demand_file(100, 2) + "2026-01-16,20\n")
+    issued = run_after_dry_run("issue book --demand friday").stdout
+    shown = output_of("show book")
+    expect issued
+      == "{shown}\nLowered: demand in the week of 2026-01-12, from 100 to 20. Check that the file lists the whole week\n"
+    expect run_after_dry_run("issue book --demand friday").stdout == shown
+  })
+}
+
+test "lowered weeks come in order, before what was kept or left out" with scenarios {
+  in_second_week(() => {
+    write_file("large", demand_file(2000, 0))
+    _ = output_of("issue book --demand large")
+    move_clock(7 * 24h)
+    write_file("less", demand_file(100, 3) + "2026-01-18,1999\n2026-01-05,0\n2026-03-02,70\n")
+    expect run_after_dry_run("issue book --demand less").stdout.ends_with("""
+      more
+
+      Lowered: demand in the week of 2026-01-05, from 2,000 to 0. Check that the file lists the whole week
+      Lowered: demand in the week of 2026-01-12, from 2,000 to 1,999. Check that the file lists the whole week
+      Kept: demand for 2,000 parts in the week of 2026-01-19, which the file doesn't list
+      Left out: demand for 70 parts outside the agreement's weeks
+
+      """)
+  })
+}
+
+test "a week that begins on the release's date is lowered without a word" with scenarios {
+  (day, is_told) = each(("2026-01-12", false), ("2026-01-13", true))
+  in_second_week(() => {
+    expect output_of("issue book --demand low --date {day}").contains("Lowered") == is_told
+  })
+}
+
 test "six weeks with an old file, a Friday file and two agreements" with scenarios {
   with_tool(() => {
     expect output_of(
