@@ -35,7 +35,12 @@ data Issued {
   agreed_week: Int?,
 }
 
-pub data Model { terms: Terms, issued: List<Issued> = [], receipts: List<Receipt> = [] }
+pub data Model {
+  terms: Terms,
+  issued: List<Issued> = [],
+  receipts: List<Receipt> = [],
+  earlier_demand: List<Int> = [],  // As it stood before the last request that was accepted.
+}
 
 pub fn date_of(day: Int) -> time.Date { in_week(0, day).effective }
 
@@ -77,6 +82,7 @@ pub fn Model.apply(edit self, request: Request) -> Bool {
     }
   }
 
+  @earlier_demand = @issued.last()?.demand else []
   if @issued.last() != next { @issued.push(next) }
   true
 }
@@ -287,6 +293,14 @@ pub fn Model.report(self, at: Int) -> List<Text> {
 pub fn Model.output(self, request: Request) -> List<Text> {
   at = @issued.size - 1
   var lines = @report(at)
+  for week, was in @earlier_demand {
+    now = @issued[at].demand[week]
+    if 7 * week < @issued[at].day and now < was {
+      what = "demand in the week of {date_of(7 * week)} from {was} to {now}"
+      lines.push("Lowered: {what}. Check that the file lists the whole week")
+    }
+  }
+
   :issue(day, listed, _, _) = request else return lines
   for week, kept in @issued[at].demand {
     if 7 * week <= day < 7 * week + 7 and listed.by_week[week] is none and kept > 0 {
