@@ -26,6 +26,7 @@ None.
 13. A saved release always shows the figures that it was issued with, whatever I enter later.
 14. Whenever a report counts on parts arriving in a shutdown week, it tells me how many.
 15. A demand file that stops early never wipes out the weeks after it.
+16. I'm told whenever a schedule lowers the demand of a week that began before its date.
 
 ## Other rules
 
@@ -71,6 +72,8 @@ None.
 - Backing away costs the price of the frozen and overdue parts that haven't arrived, plus the material
   for any further parts up to the highest authorization.
 - A command that would repeat the last release, on the same date, makes no new one.
+- Only the run that lowers a week's demand says so, even for a week before a count. A repeat of that
+  run lowers nothing, and neither it nor `show` has the line.
 - A schedule may be dated in a week that's over only during the week in which the book's first release
   is entered. For that one week, rules 1, 2 and 9 go by the dates given. An agreement may be dated
   back to the last release at any time.

@@ -65,7 +65,7 @@ fn issue(path: Path, options: Issue) -> Text {
   }
 
   claim if succeeds and not options.dry_run {
-    any storage.update returned saved { result.starts_with(report.describe_last(saved)) }
+    any storage.update returned saved { result.starts_with(report.describe_last(saved.book)) }
   }
 
   // A book's terms never change, so the inputs can be read before it's locked.
@@ -84,9 +84,8 @@ fn issue(path: Path, options: Issue) -> Text {
 
   dates = dates_for(options.date)
   shutdown = options.shutdown?.days
-  var warning = ""
+  var warning = "", saved_count = current.releases.size
   if options.dry_run {
-    saved_count = current.releases.size
     current.issue(dates, demand, receipts.rows, options.count, options.safety, shutdown)
     warning = if current.releases.size == saved_count {
       "Dry run: this would make no new release.\n"
@@ -95,13 +94,18 @@ fn issue(path: Path, options: Issue) -> Text {
     }
   } else {
     refuse_future(dates)
-    current = storage.update(path, (edit latest) => {
+    updated = storage.update(path, (edit latest) => {
       if latest.terms != current.terms { fail error.other("the book was replaced during this run") }
       latest.issue(dates, demand, receipts.rows, options.count, options.safety, shutdown)
     })
+
+    // Another run may have made a release since the book was first read.
+    saved_count = updated.releases_before
+    current = updated.book
   }
 
-  warning + report.describe_last(current) + report.describe_inputs(current, demand, receipts)
+  closing = report.describe_inputs(current, current.releases.get(saved_count - 1), demand, receipts)
+  warning + report.describe_last(current) + closing
 }
 
 fn agree(path: Path, options: Agree) -> Text {
@@ -113,7 +117,7 @@ fn agree(path: Path, options: Agree) -> Text {
   }
 
   claim if succeeds {
-    any storage.update returned saved { result == report.describe_last(saved) }
+    any storage.update returned saved { result == report.describe_last(saved.book) }
   }
 
   dates = dates_for(options.date)
@@ -122,7 +126,7 @@ fn agree(path: Path, options: Agree) -> Text {
     latest.agree(dates, options.week, options.quantity, options.reference)
   })
 
-  report.describe_last(saved)
+  report.describe_last(saved.book)
 }
 
 fn show(saved: Book, options: Show) -> Text {

@@ -254,7 +254,9 @@ test "show prints any release as it was issued" with scenarios {
     third = output_of("issue book --demand low")
     expect output_of("show book --release 1") == first
     expect output_of("show book --release 2") == second
-    expect output_of("show book") == third
+    expect third
+      == output_of("show book")
+        + "\nLowered: demand in the week of 2026-01-12, from 150 to 0. Check that the file lists the whole week\n"
     expect run_command("show book --release {each(0, 4)}")
       == refused("the releases are numbered from 1 to 3")
   })
@@ -726,6 +728,8 @@ test "six weeks with an old file, a Friday file and two agreements" with scenari
       Cost of stopping now: 912.50
         800.00 for 200 parts overdue or frozen
         112.50 for the material of 100 more
+
+      Lowered: demand in the week of 2026-01-12, from 100 to 0. Check that the file lists the whole week
 
       """
 

@@ -47,13 +47,19 @@ pub fn describe_last(book: Book) -> Text {
   describe_release(book, book.releases.size - 1)
 }
 
-// Says where the last release differs from its input files, in what it kept and what it left out.
-pub fn describe_inputs(book: Book, demand: Demand, receipts: Receipts) -> Text {
+// Says what a run lowered, what it kept and what it left out of its input files. `standing` was the
+// last release before the run, and still is if the run made no new one.
+pub fn describe_inputs(
+  book: Book,
+  standing: read Release?,
+  demand: Demand,
+  receipts: Receipts,
+) -> Text {
   require not book.releases.is_empty()
 
   release = book.releases[book.releases.size - 1]
   now = release.week
-  var lines = ""
+  var lines = if standing is some(before) { lowered_lines(book.terms, before, release) } else { "" }
   if book.terms.has_week(now) and demand.by_week[now] is none and release.demand[now] > 0 {
     kept = parts(release.demand[now])
     week = book.terms.first_day(now)
@@ -71,6 +77,21 @@ pub fn describe_inputs(book: Book, demand: Demand, receipts: Receipts) -> Text {
   }
 
   if lines.is_empty() { "" } else { "\n{lines}" }
+}
+
+// A file that lists only part of a week can't be told from a true correction.
+fn lowered_lines(terms: Terms, before: Release, release: Release) -> Text {
+  var lines = ""
+  for week in 0..terms.weeks {
+    (day, was, now) = (terms.first_day(week), before.demand[week], release.demand[week])
+    if day < release.dates.effective and now < was {
+      lines.add(
+        "Lowered: demand in the week of {day}, from {was.with_commas()} to {now.with_commas()}. Check that the file lists the whole week\n"
+      )
+    }
+  }
+
+  lines
 }
 
 pub fn describe_history(book: Book) -> Text {

@@ -9,13 +9,17 @@ pub fn create(path: Path, book: Book) { io.save_new(path, encode(book)) }
 
 pub fn load(path: Path) -> Book { decode(io.read(path)) }
 
-// Applies a change while other runs wait, and returns the book as it was saved.
-pub fn update<E>(path: Path, change: readonly fn(edit Book) fails E) -> Book {
-  var saved: Book? = none
+// A book as it was saved, and how many releases it had just before the change.
+pub data Updated { book: Book, releases_before: Size }
+
+// Applies a change while other runs wait.
+pub fn update<E>(path: Path, change: readonly fn(edit Book) fails E) -> Updated {
+  var saved: Updated? = none
   io.update(path, contents => {
     var book = decode(contents else fail io.error(path, :missing))
+    releases_before = book.releases.size
     change(edit book)
-    saved = book
+    saved = Updated { book, releases_before }
     encode(book)
   })
 
