@@ -604,6 +604,23 @@ test "a week that begins on the release's date is lowered without a word" with s
   })
 }
 
+test "the advice on correcting a receipt gives the date, so that a count still covers it"
+    with scenarios {
+  in_second_week(() => {
+    issue = "issue book --demand steady --receipts notes"
+    write_file("notes", "note,date,quantity\nDN-1,2026-01-09,10\n")
+    _ = output_of("{issue} --count 0 --date 2026-01-12")
+    write_file("notes", "note,date,quantity\nDN-1,2026-01-09,100\n")
+    expect run_after_dry_run(issue) == refused(
+      "delivery note DN-1 was recorded as 10 on 2026-01-09. List the difference under a new note, dated 2026-01-09"
+    )
+
+    write_file("notes", "note,date,quantity\nDN-1b,2026-01-09,90\n")
+    expect output_of(issue)
+      .contains("2026-01-12  frozen       100       100                 200         100      0\n")
+  })
+}
+
 test "six weeks with an old file, a Friday file and two agreements" with scenarios {
   with_tool(() => {
     expect output_of(
