@@ -1,4 +1,5 @@
 import ./helpers { Slip, date, receipt, respelled }
+import ./terms { Quantity }
 
 fn in_january(ledger: Ledger, receipts: [Receipt]) -> Ledger {
   ledger.including(receipts, date("2026-01-05"), date("2026-01-31"))
@@ -20,6 +21,27 @@ test "a receipt that's ambiguous or out of its time is refused" {
   expect in_january(ledger, [receipt("A", "2026-01-06", 100)]) fails :changed_note("A", _)
   expect in_january(ledger, [receipt("B", "2026-01-04", 1)]) fails :too_early("B", _)
   expect in_january(ledger, [receipt("B", "2026-02-01", 1)]) fails :too_late("B", _)
+}
+
+type Day = Int where 5 <= it <= 31
+
+test "whenever stock is counted, a correction that's made as advised is as good as the true row" (
+  delivered: Day,
+  counted: Day,
+  wrong: Quantity,
+  right: Quantity,
+) {
+  true_row = receipt("A", "2026-01-{delivered.zero_pad(2)}", right)
+  mistaken = in_january(Ledger {}, [Receipt { ..true_row, quantity: wrong }])
+  corrected = in_january(mistaken, [true_row]) catch advice {
+    // Someone who isn't given a date uses today's.
+    day = copy "{advice}".cut_text(", dated ").1 else "2026-01-31"
+    in_january(mistaken, [receipt("B", day, right - wrong)])
+  }
+
+  count_day = date("2026-01-{counted.zero_pad(2)}")
+  expect corrected.total() == right
+  expect corrected.total_before(count_day) == if delivered < counted { right } else { 0 }
 }
 
 test "however its note is spelled, a delivery never counts twice" (
