@@ -27,7 +27,7 @@ pub Problem is Shown {
   fn text(self) -> LogLine {
     match self {
       :repeated_note(note) => "delivery note {note} is listed twice"
-      :changed_note(note, recorded) => "delivery note {note} was recorded as {recorded.quantity} on {recorded.date}. List the difference under a new note"
+      :changed_note(note, recorded) => "delivery note {note} was recorded as {recorded.quantity} on {recorded.date}. List the difference under a new note, dated {recorded.date}"
       :similar_note(note, other) => "delivery note {note} looks like {other}. Spell it the same way if it's the same delivery, or else give it a new note"
       :too_early(note, earliest) =>
         "delivery note {note} is from before the call-offs began, on {earliest}"

@@ -343,7 +343,7 @@ test "input that would be miscounted is refused, with the reason" with scenarios
     ("B,2026-01-09,5\nB,2026-01-09,5", "delivery note B is listed twice"),
     (
       "A,2026-01-09,90",
-      "delivery note A was recorded as 95 on 2026-01-09. List the difference under a new note",
+      "delivery note A was recorded as 95 on 2026-01-09. List the difference under a new note, dated 2026-01-09",
     ),
     ("B,2026-01-04,5", "delivery note B is from before the call-offs began, on 2026-01-05"),
     ("B,2026-01-09,-96", "more parts would have been returned than received"),
