@@ -621,6 +621,23 @@ test "the advice on correcting a receipt gives the date, so that a count still c
   })
 }
 
+test "a file that lists several parts under another heading is refused" with scenarios {
+  problem = "the column called part number seems to list several parts. Call it part, or remove it"
+  in_second_week(() => {
+    saved = read_file("book")
+    write_file("mixed", "part number,date,quantity\nBR-7,2026-02-23,100\nXY-9,2026-02-23,5000\n")
+    write_file(
+      "notes",
+      "part number,note,date,quantity\nXY-9,A,2026-01-09,5\nBR-7,B,2026-01-09,5\n",
+    )
+    expect run_after_dry_run("issue book --demand mixed")
+      == refused("can't use the demand: {problem}")
+    expect run_after_dry_run("issue book --demand steady --receipts notes")
+      == refused("can't use the receipts: {problem}")
+    expect read_file("book") == saved
+  })
+}
+
 test "six weeks with an old file, a Friday file and two agreements" with scenarios {
   with_tool(() => {
     expect output_of(
