@@ -69,3 +69,43 @@ test "the part column is found, however its heading is spelled" (slips: List<Sli
   text = "date,quantity,{heading}\n2026-01-05,1,BR-7\n2026-01-05,20,OIL\n"
   expect read_demand(sample_terms(), text).by_week[0] == 1
 }
+
+type Cell = this_part | look_alike | other_part | empty | invisible
+
+test "a file is counted whole, unless an unused column has both this part and something else" (
+  grid: [[Cell; 3]; 4],
+  slips: List<Slip>,
+) {
+  terms = Terms { ..sample_terms(), part: each("BR-7", "0071", "0") }
+  spellings: List<Text> = [
+    terms.part,
+    respelled(terms.part, slips + [:zero_added]),
+    "710",
+    "",
+    " \u{a0}\u{200b}",
+  ]
+  var text = "Item No.,date,quantity,sku,note,artículo\n"
+  for number, row in grid {
+    cells = row.map(cell => spellings[Int(cell)])
+    text.add("{cells[0]},2026-01-05,1,{cells[1]},DN-{number},{cells[2]}\n")
+  }
+
+  var expected = "4 counted"
+  for column, name in reverse ["Item No.", "sku", "artículo"] {
+    if grid.any(row => row[column] is :this_part | :look_alike)
+        and grid.any(row => row[column] is :other_part) {
+      expected = "the column called {name} seems to list several parts. Call it part, or remove it"
+    }
+  }
+
+  expect ("{read_demand(terms, text).by_week[0] else 0} counted" catch e { "{e}" }) == expected
+  expect ("{read_receipts(terms, text).rows.size} counted" catch e { "{e}" }) == expected
+}
+
+test "no column is suspected if it's used, or if there's one called part" {
+  terms = Terms { ..sample_terms(), part: "71" }
+  notes = "note,date,quantity\n71,2026-01-05,71\n72,2026-01-05,1\n"
+  expect read_receipts(terms, notes).rows.size == 2
+  named = "part,parent,date,quantity\n71,71,2026-01-05,1\n71,X,2026-01-05,1\nY,Y,2026-01-05,9\n"
+  expect read_demand(terms, named).by_week[0] == 2
+}
