@@ -86,6 +86,8 @@ None.
 - Two delivery notes look alike if they differ only in case, leading zeros, invisible characters or
   spaces around them. Beside `DN-1`, both `DN1` and `DN-01` are other notes, and count. A row's part
   looks like the book's in the same sense.
+- A column that seems to list several parts is named by its heading as written, or by its number if it
+  has none. The leftmost is named. A row that can't be read is refused first.
 - A book's terms can't be changed. An agreement has at most 53 weeks. A week's demand, a receipt, a
   count, a safety stock and a price are at most a billion, and a pack at most a million. A week holds
   at most 53 billion packs, which only binds once a count has written off billions of parts.

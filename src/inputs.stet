@@ -2,6 +2,7 @@
 // column called part.
 
 import csv
+import system
 import time
 import ./ledger { Receipt }
 import ./spelling
@@ -23,6 +24,7 @@ pub type Problem =
   | missing_column(name: Text)
   | no_part(line: Int)
   | similar_part(line: Int, part: Text)
+  | several_parts(position: Size, heading: Text)
   | no_demand
   | week_too_large(first_day: time.Date)
 
@@ -33,6 +35,15 @@ pub Problem is Shown {
       :no_part(line) => "line {line} has no part"
       :similar_part(line, part) =>
         "the part on line {line} looks like {part}, but isn't spelled the same"
+      :several_parts(position, heading) => {
+        column: LogLine = if heading.is_blank() {
+          "column {position + 1}"
+        } else {
+          "the column called {system.unquoted_line(heading.trim())}"
+        }
+
+        "{column} seems to list several parts. Call it part, or remove it"
+      }
       :no_demand => "there's no row for this part. If nothing is needed, give a row with 0"
       :week_too_large(day) => "the week of {day} adds up to more than {max_quantity} parts"
     }
@@ -96,9 +107,25 @@ pub fn read_receipts(terms: Terms, text: Str) -> Receipts {
   Receipts { rows, other_parts }
 }
 
+// A column that may hold the parts under another heading, and what has been seen in it.
+data Suspect { position: Size, has_this_part: Bool = false, has_other: Bool = false }
+
+fn Suspect.see(edit self, cell: Str, part_key: Str) {
+  edit is_seen = if spelling.key(cell) == part_key { @has_this_part } else { @has_other }
+  is_seen = is_seen or not spelling.plain(cell).is_empty()
+}
+
+// Returns the unused columns, in order, unless there's one called part.
+fn suspects_among(names: [Text], used: [Text]) -> List<Suspect> {
+  if names.has("part") { return [] }
+  columns = List.filled_by(names.size, position => Suspect { position })
+  columns.filter(column => not used.has(names[column.position]))
+}
+
 // Also returns how many rows were skipped, because they're about other parts.
 fn rows_for_part<Row: csv.Csv + Owned>(part: Str, text: Str) -> (List<Row>, Int) {
   var reader = csv.named_reader(text, ',')
+  headings = reader.names
   reader.rename_columns(name => spelling.plain(name))
   for name in csv.column_names<Row>() {
     if not reader.names.has(name) { fail Problem.missing_column(name) }
@@ -106,7 +133,10 @@ fn rows_for_part<Row: csv.Csv + Owned>(part: Str, text: Str) -> (List<Row>, Int)
 
   key = spelling.key(part)
   var rows = List<Row>(), skipped = 0
+  var suspects = suspects_among(reader.names, csv.column_names<Row>())
   while reader.next() {
+    for edit column in suspects { column.see(reader.row[column.position], key) }
+
     if reader.get("part") is some(named) and named.trim() != part.trim() {
       // One more row among those left out would go unnoticed, so it has to be plainly another's.
       if spelling.plain(named).is_empty() {
@@ -119,6 +149,10 @@ fn rows_for_part<Row: csv.Csv + Owned>(part: Str, text: Str) -> (List<Row>, Int)
     } else {
       rows.push(reader.decode<Row>(csv.RecordOptions { trim_cells: true }))
     }
+  }
+
+  if suspects.first_where(column => column.has_this_part and column.has_other) is some(mixed) {
+    fail Problem.several_parts(mixed.position, headings[mixed.position])
   }
 
   (rows, skipped)

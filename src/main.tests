@@ -638,6 +638,20 @@ test "a file that lists several parts under another heading is refused" with sce
   })
 }
 
+test "that column is named as it's written, or by its number if it has no heading" with scenarios {
+  (heading, column) = each(
+    (" Teile-Nr. (Größe) ", "the column called Teile-Nr. (Größe)"),
+    ("\"part\nnumber\"", `the column called part\x0anumber`),
+    ("", "column 3"),
+  )
+  in_second_week(() => {
+    write_file("mixed", "date,quantity,{heading},\n2026-02-23,1,BR-7,\n2026-02-23,1,XY-9,\n")
+    expect run_command("issue book --demand mixed") == refused(
+      "can't use the demand: {column} seems to list several parts. Call it part, or remove it"
+    )
+  })
+}
+
 test "six weeks with an old file, a Friday file and two agreements" with scenarios {
   with_tool(() => {
     expect output_of(

@@ -4,6 +4,9 @@ import unicode
 
 // Leaves out case, invisible characters and the spaces at either end.
 pub fn plain(name: Str) -> Text {
+  // This may run on every cell of a large file, and no ASCII character is left out below.
+  if name.is_ascii() { return unicode.name_key(name) }
+
   var visible = ""
   for char in name.chars {
     if not unicode.is_default_ignorable(char) { visible.push_char(char) }
