@@ -53,6 +53,26 @@ grep -qxF "Shutdown weeks: $(sed 1d weeks | paste -sd, - | sed 's/,/, /g')." out
 "$PROGRAM" agree closed --week 2025-01-01 --quantity 0 --reference call --date 2025-01-01 > out
 grep -qF '50,000,000,000 short by the end of the week of 2025-12-31' out
 
+# A million rows under another heading, where only the last is for another part.
+sed '1s/^/item,order,/; 2,$s/^/P,PO-1,/' demand > mixed
+echo Q,PO-2,2025-01-01,1 >> mixed
+if "$PROGRAM" issue closed --demand mixed --date 2025-01-01 2> err; then exit 1; fi
+grep -qF 'the column called item seems to list several parts' err
+
+# Nearly as many, which stop a week early.
+grep -v '^2025-12-31' demand > short
+if "$PROGRAM" issue closed --demand short --date 2025-01-01 2> err; then exit 1; fi
+grep -qF 'the demand stops before the week of 2025-12-31' err
+
+# A year's backlog falls in a closed week, as every week's demand is lowered.
+"$PROGRAM" new late --part P --supplier S --start 2025-01-01 --weeks 53 --pack 1 \
+  --frozen 4 --flexible 8 --percent 100 --price 1000000000 --material-cost 1000000000 > out
+{ echo date,quantity; sed 's/$/,1000000000/' weeks; } > most
+"$PROGRAM" issue late --demand most --date 2025-01-01 > out
+"$PROGRAM" issue late --demand demand --shutdown "$shutdown" --date 2026-01-01 > out
+grep -qF '  53,000,000,000 still to deliver in the closed week of 2025-12-31,' out
+[ "$(grep -c '^Lowered: .* from 1,000,000,000 to 943,' out)" -eq 53 ]
+
 [ "$("$PROGRAM" show book --csv | wc -l)" -eq 54 ]
 [ "$("$PROGRAM" history book | wc -l)" -eq 60 ]
 echo "the largest agreement took $(( $(date +%s) - start )) s"
