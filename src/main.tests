@@ -9,18 +9,18 @@ import ./model { Request, date_of, plain_lines }
 import ./random_work { Setup, Step, play }
 
 const new_book = "new book --part BR-7 --supplier Acme --start 2026-01-05 --weeks 8 --pack 10 --frozen 2 --flexible 3 --percent 20 --price 4 --material-cost 1.5"
-const stale_demand = "can't use the demand: there's no row for this week or a later week of the agreement. If nothing is needed, give a row with 0"
+pub const stale_demand = "can't use the demand: there's no row for this week or a later week of the agreement. If nothing is needed, give a row with 0"
 
-fn with_tool(scene: fn()) { scenarios.run(main, autostart: false, scene) }
+pub fn with_tool(scene: fn()) { scenarios.run(main, autostart: false, scene) }
 
 // The same demand in each week of the agreement from `first` on.
-fn demand_file(quantity: Int, first: Int) -> Text {
+pub fn demand_file(quantity: Int, first: Int) -> Text {
   var text = "date,quantity\n"
   for week in first..8 { text.add("{in_week(week).effective},{quantity}\n") }
   text
 }
 
-fn output_of(command: Str) -> Text {
+pub fn output_of(command: Str) -> Text {
   finished = run_command(command)
   expect (finished.exit_code, finished.stderr) == (0, "")
   finished.stdout
@@ -40,7 +40,7 @@ fn in_second_week(scene: fn()) {
   })
 }
 
-fn refused(message: Str) -> CommandResult {
+pub fn refused(message: Str) -> CommandResult {
   CommandResult { exit_code: 1, stderr: "calloff: {message}\n" }
 }
 
@@ -649,702 +649,6 @@ test "that column is named as it's written, or by its number if it has no headin
     expect run_command("issue book --demand mixed") == refused(
       "can't use the demand: {column} seems to list several parts. Call it part, or remove it"
     )
-  })
-}
-
-test "six weeks with an old file, a Friday file and two agreements" with scenarios {
-  with_tool(() => {
-    expect output_of(
-      "new br7.json --part BR-7 --supplier Acme --start 2026-01-05 --weeks 8 --pack 10 --frozen 2 --flexible 3 --percent 20 --material-weeks 3 --price 4 --material-cost 1.125 --stock 20"
-    ) == """
-      BR-7 from Acme, 2026-01-05 to 2026-03-01, in packs of 10
-      Weeks frozen: 2. Flexible by 20%: 3. Authorized for material: 3.
-      Price: 4.00. Material cost: 1.125. Opening stock: 20.
-
-      """
-
-    write_file("demand.csv", demand_file(100, 0))
-    expect output_of("issue br7.json --demand demand.csv --date 2026-01-05") == """
-      Release 1 of 2026-01-05: BR-7 from Acme
-
-      Week of     Zone      Demand  Quantity  Change  Cumulative  To deliver  Stock
-      2026-01-05  frozen       100        80                  80          80      0
-      2026-01-12  frozen       100       100                 180         100      0
-      2026-01-19  flexible     100       100                 280         100      0
-      2026-01-26  flexible     100       100                 380         100      0
-      2026-02-02  flexible     100       100                 480         100      0
-      2026-02-09  forecast     100       100                 580         100      0
-      2026-02-16  forecast     100       100                 680         100      0
-      2026-02-23  forecast     100       100                 780         100      0
-
-      Due before this week: 0. Received: 0. No backlog or surplus.
-      No shortages, if all that's still to deliver arrives.
-
-      Material authorized since the start: 280 parts
-      Most ever authorized: 280 parts, in release 1 of 2026-01-05
-      Authorized but no longer called off: 0 parts, costing 0.00
-      Cost of stopping now: 832.50
-        720.00 for 180 parts overdue or frozen
-        112.50 for the material of 100 more
-
-      """
-
-    expect output_of("issue br7.json --demand demand.csv --date 2026-01-05 --dry-run") == """
-      Dry run: this would make no new release.
-      Release 1 of 2026-01-05: BR-7 from Acme
-
-      Week of     Zone      Demand  Quantity  Change  Cumulative  To deliver  Stock
-      2026-01-05  frozen       100        80                  80          80      0
-      2026-01-12  frozen       100       100                 180         100      0
-      2026-01-19  flexible     100       100                 280         100      0
-      2026-01-26  flexible     100       100                 380         100      0
-      2026-02-02  flexible     100       100                 480         100      0
-      2026-02-09  forecast     100       100                 580         100      0
-      2026-02-16  forecast     100       100                 680         100      0
-      2026-02-23  forecast     100       100                 780         100      0
-
-      Due before this week: 0. Received: 0. No backlog or surplus.
-      No shortages, if all that's still to deliver arrives.
-
-      Material authorized since the start: 280 parts
-      Most ever authorized: 280 parts, in release 1 of 2026-01-05
-      Authorized but no longer called off: 0 parts, costing 0.00
-      Cost of stopping now: 832.50
-        720.00 for 180 parts overdue or frozen
-        112.50 for the material of 100 more
-
-      """
-
-    write_file(
-      "old.csv",
-      "date,quantity\n2025-12-15,100\n2025-12-22,100\n2025-12-29,100\n2026-01-05,100\n",
-    )
-    expect run_command("issue br7.json --demand old.csv --date 2026-01-12") == refused(stale_demand)
-
-    write_file("friday.csv", demand_file(100, 2) + "2026-03-02,100\n")
-    write_file("receipts.csv", "note,date,quantity\nDN-1,2026-01-09,80\n")
-    expect output_of("issue br7.json --demand friday.csv --receipts receipts.csv --date 2026-01-16")
-      == """
-        Release 2 of 2026-01-16: BR-7 from Acme
-        Flexible weeks are within 20% of release 1, unless agreed.
-
-        Week of     Zone      Demand  Quantity  Change  Cumulative  To deliver  Stock
-        2026-01-12  frozen       100       100                 180         100      0
-        2026-01-19  frozen       100       100                 280         100      0
-        2026-01-26  flexible     100       100                 380         100      0
-        2026-02-02  flexible     100       100                 480         100      0
-        2026-02-09  flexible     100       100                 580         100      0
-        2026-02-16  forecast     100       100                 680         100      0
-        2026-02-23  forecast     100       100                 780         100      0
-
-        Due before this week: 80. Received: 80. No backlog or surplus.
-        No shortages, if all that's still to deliver arrives.
-
-        Material authorized since the start: 380 parts
-        Most ever authorized: 380 parts, in release 2 of 2026-01-16
-        Authorized but no longer called off: 0 parts, costing 0.00
-        Cost of stopping now: 912.50
-          800.00 for 200 parts overdue or frozen
-          112.50 for the material of 100 more
-
-        Kept: demand for 100 parts in the week of 2026-01-12, which the file doesn't list
-        Left out: demand for 100 parts outside the agreement's weeks
-
-        """
-
-    write_file("idle.csv", demand_file(100, 2) + "2026-01-12,0\n")
-    expect output_of("issue br7.json --demand idle.csv --date 2026-01-16 --dry-run") == """
-      Dry run: this release hasn't been saved.
-      Release 3 of 2026-01-16: BR-7 from Acme
-      Flexible weeks are within 20% of release 1, unless agreed.
-
-      Week of     Zone      Demand  Quantity  Change  Cumulative  To deliver  Stock
-      2026-01-12  frozen         0       100                 180         100    100
-      2026-01-19  frozen       100       100                 280         100    100
-      2026-01-26  flexible     100        80     -20         360          80     80
-      2026-02-02  flexible     100        80     -20         440          80     60
-      2026-02-09  flexible     100        80     -20         520          80     40
-      2026-02-16  forecast     100        60     -40         580          60      0
-      2026-02-23  forecast     100       100                 680         100      0
-
-      Due before this week: 80. Received: 80. No backlog or surplus.
-      No shortages, if all that's still to deliver arrives.
-
-      Material authorized since the start: 360 parts
-      Most ever authorized: 380 parts, in release 2 of 2026-01-16
-      Authorized but no longer called off: 0 parts, costing 0.00
-      Cost of stopping now: 912.50
-        800.00 for 200 parts overdue or frozen
-        112.50 for the material of 100 more
-
-      Lowered: demand in the week of 2026-01-12, from 100 to 0. Check that the file lists the whole week
-
-      """
-
-    expect output_of(
-      "agree br7.json --week 2026-02-02 --quantity 300 --reference mail-1 --date 2026-01-19"
-    ) == """
-      Release 3 of 2026-01-19: BR-7 from Acme
-      Agreed for the week of 2026-02-02: mail-1
-
-      Week of     Zone      Demand  Quantity  Change  Cumulative  To deliver  Stock
-      2026-01-12  past         100       100                 180         100
-      2026-01-19  frozen       100       100                 280         100      0
-      2026-01-26  frozen       100       100                 380         100      0
-      2026-02-02  flexible     100       300    +200         680         300    200
-      2026-02-09  flexible     100       100                 780         100    200
-      2026-02-16  flexible     100       100                 880         100    200
-      2026-02-23  forecast     100       100                 980         100    200
-
-      Due before this week: 180. Received: 80. Backlog: 100.
-      No shortages, if all that's still to deliver arrives.
-
-      Material authorized since the start: 680 parts
-      Most ever authorized: 680 parts, in release 3 of 2026-01-19
-      Authorized but no longer called off: 0 parts, costing 0.00
-      Cost of stopping now: 1,537.50
-        1,200.00 for 300 parts overdue or frozen
-        337.50 for the material of 300 more
-
-      """
-
-    expect output_of(
-      "agree br7.json --week 2026-02-09 --quantity 50 --reference mail-2 --date 2026-02-09"
-    ) == """
-      Release 4 of 2026-02-09: BR-7 from Acme
-      Agreed for the week of 2026-02-09: mail-2
-
-      Week of     Zone      Demand  Quantity  Change  Cumulative  To deliver  Stock
-      2026-01-12  past         100       100                 180         100
-      2026-01-19  past         100       100                 280         100
-      2026-01-26  past         100       100                 380         100
-      2026-02-02  past         100       300                 680         300
-      2026-02-09  frozen       100        50     -50         730          50    150
-      2026-02-16  frozen       100       100                 830         100    150
-      2026-02-23  flexible     100       100                 930         100    150
-
-      Due before this week: 680. Received: 80. Backlog: 600.
-      No shortages, if all that's still to deliver arrives.
-
-      Material authorized since the start: 830 parts
-      Most ever authorized: 830 parts, in release 4 of 2026-02-09
-      Authorized but no longer called off: 0 parts, costing 0.00
-      Cost of stopping now: 3,000.00
-        3,000.00 for 750 parts overdue or frozen
-        0.00 for the material of 0 more
-
-      """
-  })
-}
-
-test "three weeks with two counts, a safety stock and a late note" with scenarios {
-  with_tool(() => {
-    expect output_of(
-      "new cl2.json --part CL-2 --supplier Acme --start 2026-01-05 --weeks 8 --pack 10 --frozen 2 --flexible 3 --percent 20 --price 4 --material-cost 1.5 --stock 20"
-    ) == """
-      CL-2 from Acme, 2026-01-05 to 2026-03-01, in packs of 10
-      Weeks frozen: 2. Flexible by 20%: 3. Authorized for material: 5.
-      Price: 4.00. Material cost: 1.50. Opening stock: 20.
-
-      """
-
-    demand = demand_file(100, 0).replace("02-23,100", "02-23,30")
-    write_file("demand.csv", demand)
-    expect output_of("issue cl2.json --demand demand.csv --safety 45 --date 2026-01-05") == """
-      Release 1 of 2026-01-05: CL-2 from Acme
-
-      Week of     Zone      Demand  Quantity  Change  Cumulative  To deliver  Stock
-      2026-01-05  frozen       100       130                 130         130     50
-      2026-01-12  frozen       100       100                 230         100     50
-      2026-01-19  flexible     100       100                 330         100     50
-      2026-01-26  flexible     100       100                 430         100     50
-      2026-02-02  flexible     100       100                 530         100     50
-      2026-02-09  forecast     100       100                 630         100     50
-      2026-02-16  forecast     100        80                 710          80     30
-      2026-02-23  forecast      30         0                 710           0      0
-
-      Due before this week: 0. Received: 0. No backlog or surplus.
-      No shortages, if all that's still to deliver arrives.
-      Safety stock: 45.
-
-      Material authorized since the start: 530 parts
-      Most ever authorized: 530 parts, in release 1 of 2026-01-05
-      Authorized but no longer called off: 0 parts, costing 0.00
-      Cost of stopping now: 1,370.00
-        920.00 for 230 parts overdue or frozen
-        450.00 for the material of 300 more
-
-      """
-
-    write_file("receipts.csv", "note,date,quantity\nDN-1,2026-01-09,100\nDN-3,2026-01-12,20\n")
-    second = output_of(
-      "issue cl2.json --demand demand.csv --receipts receipts.csv --count 15 --date 2026-01-13"
-    )
-    expect second == """
-      Release 2 of 2026-01-13: CL-2 from Acme
-      Flexible weeks are within 20% of release 1, unless agreed.
-
-      Week of     Zone      Demand  Quantity  Change  Cumulative  To deliver  Stock
-      2026-01-05  past         100       130                 130          10
-      2026-01-12  frozen       100       100                 230         100     45
-      2026-01-19  frozen       100       100                 330         100     45
-      2026-01-26  flexible     100       100                 430         100     45
-      2026-02-02  flexible     100       100                 530         100     45
-      2026-02-09  flexible     100       100                 630         100     45
-      2026-02-16  forecast     100        90     +10         720          90     35
-      2026-02-23  forecast      30         0                 720           0      5
-
-      Due before this week: 130. Received: 120. Backlog: 10.
-      No shortages, if all that's still to deliver arrives.
-      Count of 2026-01-12: 15. By the records: 20. Difference: -5.
-      Safety stock: 45.
-
-      Material authorized since the start: 630 parts
-      Most ever authorized: 630 parts, in release 2 of 2026-01-13
-      Authorized but no longer called off: 0 parts, costing 0.00
-      Cost of stopping now: 1,290.00
-        840.00 for 210 parts overdue or frozen
-        450.00 for the material of 300 more
-
-      """
-
-    write_file("used.csv", demand.replace("01-05,100", "01-05,110"))
-    write_file("late.csv", "note,date,quantity\nDN-2,2026-01-11,30\n")
-    expect output_of("issue cl2.json --demand used.csv --receipts late.csv --date 2026-01-14")
-      == """
-        Release 3 of 2026-01-14: CL-2 from Acme
-        Flexible weeks are within 20% of release 1, unless agreed.
-
-        Week of     Zone      Demand  Quantity  Change  Cumulative  To deliver  Stock
-        2026-01-12  frozen       100       100                 230          80     15
-        2026-01-19  frozen       100       100                 330         100     15
-        2026-01-26  flexible     100       120     +20         450         120     35
-        2026-02-02  flexible     100       110     +10         560         110     45
-        2026-02-09  flexible     100       100                 660         100     45
-        2026-02-16  forecast     100        90                 750          90     35
-        2026-02-23  forecast      30         0                 750           0      5
-
-        Due before this week: 130. Received: 150. Surplus: 20.
-        No shortages, if all that's still to deliver arrives.
-        Count of 2026-01-12: 15. By the records: 40. Difference: -25.
-        Safety stock: 45.
-          30 below target at the end of the week of 2026-01-12
-          30 below target at the end of the week of 2026-01-19
-          10 below target at the end of the week of 2026-01-26
-
-        Material authorized since the start: 660 parts
-        Most ever authorized: 660 parts, in release 3 of 2026-01-14
-        Authorized but no longer called off: 0 parts, costing 0.00
-        Cost of stopping now: 1,215.00
-          720.00 for 180 parts overdue or frozen
-          495.00 for the material of 330 more
-
-        """
-
-    expect output_of("show cl2.json --release 2") == second
-
-    expect output_of(
-      "agree cl2.json --week 2026-01-19 --quantity 80 --reference mail-1 --date 2026-01-15"
-    ) == """
-      Release 4 of 2026-01-15: CL-2 from Acme
-      Agreed for the week of 2026-01-19: mail-1
-
-      Week of     Zone      Demand  Quantity  Change  Cumulative  To deliver  Stock
-      2026-01-12  frozen       100       100                 230          80     15
-      2026-01-19  frozen       100        80     -20         310          80     -5
-      2026-01-26  flexible     100       120                 430         120     15
-      2026-02-02  flexible     100       110                 540         110     25
-      2026-02-09  flexible     100       100                 640         100     25
-      2026-02-16  forecast     100        90                 730          90     15
-      2026-02-23  forecast      30         0                 730           0    -15
-
-      Due before this week: 130. Received: 150. Surplus: 20.
-      Shortages, which the next schedule may reduce:
-        5 short by the end of the week of 2026-01-19
-        15 short by the end of the week of 2026-02-23
-      Count of 2026-01-12: 15. By the records: 40. Difference: -25.
-      Safety stock: 45.
-        30 below target at the end of the week of 2026-01-12
-        30 below target at the end of the week of 2026-01-26
-        20 below target at the end of the week of 2026-02-02
-        20 below target at the end of the week of 2026-02-09
-        15 below target at the end of the week of 2026-02-16
-
-      Material authorized since the start: 640 parts
-      Most ever authorized: 660 parts, in release 3 of 2026-01-14
-      Authorized but no longer called off: 0 parts, costing 0.00
-      Cost of stopping now: 1,165.00
-        640.00 for 160 parts overdue or frozen
-        525.00 for the material of 350 more
-
-      """
-
-    write_file("more.csv", "note,date,quantity\nDN-4,2026-01-16,80\n")
-    expect output_of(
-      "issue cl2.json --demand used.csv --receipts more.csv --count 52 --safety 0 --date 2026-01-19"
-    ) == """
-      Release 5 of 2026-01-19: CL-2 from Acme
-      Flexible weeks are within 20% of release 4, unless agreed.
-
-      Week of     Zone      Demand  Quantity  Change  Cumulative  To deliver  Stock
-      2026-01-19  frozen       100        80                 310          80     32
-      2026-01-26  frozen       100       120                 430         120     52
-      2026-02-02  flexible     100        90     -20         520          90     42
-      2026-02-09  flexible     100        80     -20         600          80     22
-      2026-02-16  flexible     100        80     -10         680          80      2
-      2026-02-23  forecast      30        30     +30         710          30      2
-
-      Due before this week: 230. Received: 230. No backlog or surplus.
-      No shortages, if all that's still to deliver arrives.
-      Count of 2026-01-19: 52. By the records: 40. Difference: +12.
-
-      Material authorized since the start: 680 parts
-      Most ever authorized: 680 parts, in release 5 of 2026-01-19
-      Authorized but no longer called off: 0 parts, costing 0.00
-      Cost of stopping now: 1,175.00
-        800.00 for 200 parts overdue or frozen
-        375.00 for the material of 250 more
-
-      """
-
-    expect run_command("issue cl2.json --demand used.csv --count 0 --date 2026-03-02")
-      == refused("a count has to be in a week of the agreement")
-  })
-}
-
-test "three weeks with a shutdown that grows, and an agreement that covers it" with scenarios {
-  with_tool(() => {
-    expect output_of(
-      "new sd4.json --part SD-4 --supplier Acme --start 2026-01-05 --weeks 10 --pack 10 --frozen 2 --flexible 2 --percent 20 --price 4 --material-cost 1.5"
-    ) == """
-      SD-4 from Acme, 2026-01-05 to 2026-03-15, in packs of 10
-      Weeks frozen: 2. Flexible by 20%: 2. Authorized for material: 4.
-      Price: 4.00. Material cost: 1.50. Opening stock: 0.
-
-      """
-
-    write_file("demand.csv", demand_file(100, 0) + "2026-03-02,100\n2026-03-09,100\n")
-    expect output_of("issue sd4.json --demand demand.csv --shutdown 2026-02-18 --date 2026-01-05")
-      == """
-        Release 1 of 2026-01-05: SD-4 from Acme
-
-        Week of     Zone      Demand  Quantity  Change  Cumulative  To deliver  Stock
-        2026-01-05  frozen       100       100                 100         100      0
-        2026-01-12  frozen       100       100                 200         100      0
-        2026-01-19  flexible     100       100                 300         100      0
-        2026-01-26  flexible     100       100                 400         100      0
-        2026-02-02  forecast     100       100                 500         100      0
-        2026-02-09  forecast     100       200                 700         200    100
-        2026-02-16  forecast     100         0                 700           0      0
-        2026-02-23  forecast     100       100                 800         100      0
-        2026-03-02  forecast     100       100                 900         100      0
-        2026-03-09  forecast     100       100               1,000         100      0
-
-        Due before this week: 0. Received: 0. No backlog or surplus.
-        No shortages, if all that's still to deliver arrives.
-        Shutdown weeks: 2026-02-16.
-
-        Material authorized since the start: 400 parts
-        Most ever authorized: 400 parts, in release 1 of 2026-01-05
-        Authorized but no longer called off: 0 parts, costing 0.00
-        Cost of stopping now: 1,100.00
-          800.00 for 200 parts overdue or frozen
-          300.00 for the material of 200 more
-
-        """
-
-    write_file("receipts.csv", "note,date,quantity\nDN-1,2026-01-09,100\n")
-    expect output_of(
-      "issue sd4.json --demand demand.csv --receipts receipts.csv --shutdown 2026-02-16,2026-02-09,2026-02-15 --date 2026-01-12"
-    ) == """
-      Release 2 of 2026-01-12: SD-4 from Acme
-      Flexible weeks are within 20% of release 1, unless agreed.
-
-      Week of     Zone      Demand  Quantity  Change  Cumulative  To deliver  Stock
-      2026-01-12  frozen       100       100                 200         100      0
-      2026-01-19  frozen       100       100                 300         100      0
-      2026-01-26  flexible     100       120     +20         420         120     20
-      2026-02-02  flexible     100       120     +20         540         120     40
-      2026-02-09  forecast     100         0    -200         540           0    -60
-      2026-02-16  forecast     100         0                 540           0   -160
-      2026-02-23  forecast     100       260    +160         800         260      0
-      2026-03-02  forecast     100       100                 900         100      0
-      2026-03-09  forecast     100       100               1,000         100      0
-
-      Due before this week: 100. Received: 100. No backlog or surplus.
-      Unavoidable shortages, even if all that's still to deliver arrives:
-        60 short by the end of the week of 2026-02-09
-        160 short by the end of the week of 2026-02-16
-      Shutdown weeks: 2026-02-09, 2026-02-16.
-
-      Material authorized since the start: 540 parts
-      Most ever authorized: 540 parts, in release 2 of 2026-01-12
-      Authorized but no longer called off: 0 parts, costing 0.00
-      Cost of stopping now: 1,160.00
-        800.00 for 200 parts overdue or frozen
-        360.00 for the material of 240 more
-
-      """
-
-    expect output_of(
-      "issue sd4.json --demand demand.csv --shutdown none --dry-run --date 2026-01-13"
-    ) == """
-      Dry run: this release hasn't been saved.
-      Release 3 of 2026-01-13: SD-4 from Acme
-      Flexible weeks are within 20% of release 1, unless agreed.
-
-      Week of     Zone      Demand  Quantity  Change  Cumulative  To deliver  Stock
-      2026-01-12  frozen       100       100                 200         100      0
-      2026-01-19  frozen       100       100                 300         100      0
-      2026-01-26  flexible     100       100     -20         400         100      0
-      2026-02-02  flexible     100       100     -20         500         100      0
-      2026-02-09  forecast     100       100    +100         600         100      0
-      2026-02-16  forecast     100       100    +100         700         100      0
-      2026-02-23  forecast     100       100    -160         800         100      0
-      2026-03-02  forecast     100       100                 900         100      0
-      2026-03-09  forecast     100       100               1,000         100      0
-
-      Due before this week: 100. Received: 100. No backlog or surplus.
-      No shortages, if all that's still to deliver arrives.
-
-      Material authorized since the start: 500 parts
-      Most ever authorized: 540 parts, in release 2 of 2026-01-12
-      Authorized but no longer called off: 0 parts, costing 0.00
-      Cost of stopping now: 1,160.00
-        800.00 for 200 parts overdue or frozen
-        360.00 for the material of 240 more
-
-      """
-
-    expect output_of(
-      "agree sd4.json --week 2026-02-02 --quantity 280 --reference mail-1 --date 2026-01-14"
-    ) == """
-      Release 3 of 2026-01-14: SD-4 from Acme
-      Agreed for the week of 2026-02-02: mail-1
-
-      Week of     Zone      Demand  Quantity  Change  Cumulative  To deliver  Stock
-      2026-01-12  frozen       100       100                 200         100      0
-      2026-01-19  frozen       100       100                 300         100      0
-      2026-01-26  flexible     100       120                 420         120     20
-      2026-02-02  flexible     100       280    +160         700         280    200
-      2026-02-09  forecast     100         0                 700           0    100
-      2026-02-16  forecast     100         0                 700           0      0
-      2026-02-23  forecast     100       260                 960         260    160
-      2026-03-02  forecast     100       100               1,060         100    160
-      2026-03-09  forecast     100       100               1,160         100    160
-
-      Due before this week: 100. Received: 100. No backlog or surplus.
-      No shortages, if all that's still to deliver arrives.
-      Shutdown weeks: 2026-02-09, 2026-02-16.
-
-      Material authorized since the start: 700 parts
-      Most ever authorized: 700 parts, in release 3 of 2026-01-14
-      Authorized but no longer called off: 0 parts, costing 0.00
-      Cost of stopping now: 1,400.00
-        800.00 for 200 parts overdue or frozen
-        600.00 for the material of 400 more
-
-      """
-
-    expect run_command(
-      "issue sd4.json --demand demand.csv --shutdown 2026-02-09,2026-02-16,2026-03-16 --date 2026-01-19"
-    ) == refused("a shutdown has to be in a week of the agreement")
-
-    wrong =
-      run_command("issue sd4.json --demand demand.csv --shutdown 2026-02-30 --date 2026-01-19")
-    expect (wrong.exit_code, wrong.stdout) == (2, "") and wrong.stderr.contains("--shutdown")
-
-    write_file("more.csv", "note,date,quantity\nDN-2,2026-01-16,100\n")
-    expect output_of(
-      "issue sd4.json --demand demand.csv --receipts more.csv --safety 20 --date 2026-01-19"
-    ) == """
-      Release 4 of 2026-01-19: SD-4 from Acme
-      Flexible weeks are within 20% of release 3, unless agreed.
-
-      Week of     Zone      Demand  Quantity  Change  Cumulative  To deliver  Stock
-      2026-01-19  frozen       100       100                 300         100      0
-      2026-01-26  frozen       100       120                 420         120     20
-      2026-02-02  flexible     100       300     +20         720         300    220
-      2026-02-09  flexible     100         0                 720           0    120
-      2026-02-16  forecast     100         0                 720           0     20
-      2026-02-23  forecast     100       100    -160         820         100     20
-      2026-03-02  forecast     100       100                 920         100     20
-      2026-03-09  forecast     100        80     -20       1,000          80      0
-
-      Due before this week: 200. Received: 200. No backlog or surplus.
-      No shortages, if all that's still to deliver arrives.
-      Safety stock: 20.
-        20 below target at the end of the week of 2026-01-19
-      Shutdown weeks: 2026-02-09, 2026-02-16.
-
-      Material authorized since the start: 720 parts
-      Most ever authorized: 720 parts, in release 4 of 2026-01-19
-      Authorized but no longer called off: 0 parts, costing 0.00
-      Cost of stopping now: 1,330.00
-        880.00 for 220 parts overdue or frozen
-        450.00 for the material of 300 more
-
-      """
-  })
-}
-
-test "three weeks with mixed parts, a short file, a late shutdown and two corrections"
-    with scenarios {
-  with_tool(() => {
-    expect output_of(
-      "new ft5.json --part FT-5 --supplier Acme --start 2026-01-05 --weeks 8 --pack 10 --frozen 2 --flexible 3 --percent 20 --price 4 --material-cost 1.5"
-    ) == """
-      FT-5 from Acme, 2026-01-05 to 2026-03-01, in packs of 10
-      Weeks frozen: 2. Flexible by 20%: 3. Authorized for material: 5.
-      Price: 4.00. Material cost: 1.50. Opening stock: 0.
-
-      """
-
-    demand = "part number," + demand_file(100, 0).replace("\n2026", "\nFT-5,2026")
-    write_file("mixed.csv", "{demand}XY-9,2026-01-05,5000\n")
-    expect run_command("issue ft5.json --demand mixed.csv --date 2026-01-05") == refused(
-      "can't use the demand: the column called part number seems to list several parts. Call it part, or remove it"
-    )
-
-    write_file("demand.csv", demand)
-    expect output_of("issue ft5.json --demand demand.csv --date 2026-01-05") == """
-      Release 1 of 2026-01-05: FT-5 from Acme
-
-      Week of     Zone      Demand  Quantity  Change  Cumulative  To deliver  Stock
-      2026-01-05  frozen       100       100                 100         100      0
-      2026-01-12  frozen       100       100                 200         100      0
-      2026-01-19  flexible     100       100                 300         100      0
-      2026-01-26  flexible     100       100                 400         100      0
-      2026-02-02  flexible     100       100                 500         100      0
-      2026-02-09  forecast     100       100                 600         100      0
-      2026-02-16  forecast     100       100                 700         100      0
-      2026-02-23  forecast     100       100                 800         100      0
-
-      Due before this week: 0. Received: 0. No backlog or surplus.
-      No shortages, if all that's still to deliver arrives.
-
-      Material authorized since the start: 500 parts
-      Most ever authorized: 500 parts, in release 1 of 2026-01-05
-      Authorized but no longer called off: 0 parts, costing 0.00
-      Cost of stopping now: 1,250.00
-        800.00 for 200 parts overdue or frozen
-        450.00 for the material of 300 more
-
-      """
-
-    write_file("short.csv", "date,quantity\n2026-01-05,100\n2026-01-12,100\n2026-01-19,100\n")
-    expect run_command("issue ft5.json --demand short.csv --date 2026-01-12") == refused(
-      "the demand stops before the week of 2026-02-23. If nothing is needed then, give that week a row with 0"
-    )
-
-    write_file("receipts.csv", "note,date,quantity\nDN-1,2026-01-09,10\n")
-    expect output_of(
-      "issue ft5.json --demand demand.csv --receipts receipts.csv --count 0 --shutdown 2026-01-12,2026-02-02,2026-02-23 --date 2026-01-12"
-    ) == """
-      Release 2 of 2026-01-12: FT-5 from Acme
-      Flexible weeks are within 20% of release 1, unless agreed.
-
-      Week of     Zone      Demand  Quantity  Change  Cumulative  To deliver  Stock
-      2026-01-05  past         100       100                 100          90
-      2026-01-12  frozen       100       100                 200         100     90
-      2026-01-19  frozen       100       100                 300         100     90
-      2026-01-26  flexible     100        80     -20         380          80     70
-      2026-02-02  flexible     100        80     -20         460          80     50
-      2026-02-09  flexible     100        80     -20         540          80     30
-      2026-02-16  forecast     100       170     +70         710         170    100
-      2026-02-23  forecast     100         0    -100         710           0      0
-
-      Due before this week: 100. Received: 10. Backlog: 90.
-      No shortages, if all that's still to deliver arrives.
-      Count of 2026-01-12: 0. By the records: -90. Difference: +90.
-      Shutdown weeks: 2026-01-12, 2026-02-02, 2026-02-23.
-        190 still to deliver in the closed week of 2026-01-12, and counted as arriving
-        80 still to deliver in the closed week of 2026-02-02, and counted as arriving
-
-      Material authorized since the start: 540 parts
-      Most ever authorized: 540 parts, in release 2 of 2026-01-12
-      Authorized but no longer called off: 0 parts, costing 0.00
-      Cost of stopping now: 1,520.00
-        1,160.00 for 290 parts overdue or frozen
-        360.00 for the material of 240 more
-
-      """
-
-    write_file("true.csv", "note,date,quantity\nDN-1,2026-01-09,100\n")
-    expect run_command("issue ft5.json --demand demand.csv --receipts true.csv --date 2026-01-13")
-      == refused(
-        "delivery note DN-1 was recorded as 10 on 2026-01-09. List the difference under a new note, dated 2026-01-09"
-      )
-
-    write_file("friday.csv", demand_file(100, 1).replace("01-12,100", "01-16,20"))
-    write_file("rest.csv", "note,date,quantity\nDN-1b,2026-01-09,90\n")
-    expect output_of("issue ft5.json --demand friday.csv --receipts rest.csv --date 2026-01-16")
-      == """
-        Release 3 of 2026-01-16: FT-5 from Acme
-        Flexible weeks are within 20% of release 1, unless agreed.
-
-        Week of     Zone      Demand  Quantity  Change  Cumulative  To deliver  Stock
-        2026-01-12  frozen        20       100                 200         100     80
-        2026-01-19  frozen       100       100                 300         100     80
-        2026-01-26  flexible     100        80                 380          80     60
-        2026-02-02  flexible     100        80                 460          80     40
-        2026-02-09  flexible     100        80                 540          80     20
-        2026-02-16  forecast     100       180     +10         720         180    100
-        2026-02-23  forecast     100         0                 720           0      0
-
-        Due before this week: 100. Received: 100. No backlog or surplus.
-        No shortages, if all that's still to deliver arrives.
-        Count of 2026-01-12: 0. By the records: 0. Difference: 0.
-        Shutdown weeks: 2026-01-12, 2026-02-02, 2026-02-23.
-          100 still to deliver in the closed week of 2026-01-12, and counted as arriving
-          80 still to deliver in the closed week of 2026-02-02, and counted as arriving
-
-        Material authorized since the start: 540 parts
-        Most ever authorized: 540 parts, in release 2 of 2026-01-12
-        Authorized but no longer called off: 0 parts, costing 0.00
-        Cost of stopping now: 1,160.00
-          800.00 for 200 parts overdue or frozen
-          360.00 for the material of 240 more
-
-        Lowered: demand in the week of 2026-01-12, from 100 to 20. Check that the file lists the whole week
-
-        """
-
-    write_file(
-      "ending.csv",
-      "date,quantity\n2025-12-29,5\n2026-01-05,95\n2026-01-12,100\n2026-01-19,60\n2026-02-23,0\n",
-    )
-    expect output_of("issue ft5.json --demand ending.csv --dry-run --date 2026-01-19") == """
-      Dry run: this release hasn't been saved.
-      Release 4 of 2026-01-19: FT-5 from Acme
-      Flexible weeks are within 20% of release 3, unless agreed.
-
-      Week of     Zone      Demand  Quantity  Change  Cumulative  To deliver  Stock
-      2026-01-12  past         100       100                 200         100
-      2026-01-19  frozen        60       100                 300         100     40
-      2026-01-26  frozen         0        80                 380          80    120
-      2026-02-02  flexible       0        70     -10         450          70    190
-      2026-02-09  flexible       0        70     -10         520          70    260
-      2026-02-16  flexible       0       150     -30         670         150    410
-      2026-02-23  forecast       0         0                 670           0    410
-
-      Due before this week: 200. Received: 100. Backlog: 100.
-      No shortages, if all that's still to deliver arrives.
-      Count of 2026-01-12: 0. By the records: 5. Difference: -5.
-      Shutdown weeks: 2026-02-02, 2026-02-23.
-        70 still to deliver in the closed week of 2026-02-02, and counted as arriving
-
-      Material authorized since the start: 670 parts
-      Most ever authorized: 670 parts, in release 4 of 2026-01-19
-      Authorized but no longer called off: 0 parts, costing 0.00
-      Cost of stopping now: 1,555.00
-        1,120.00 for 280 parts overdue or frozen
-        435.00 for the material of 290 more
-
-      Lowered: demand in the week of 2026-01-05, from 100 to 95. Check that the file lists the whole week
-      Left out: demand for 5 parts outside the agreement's weeks
-
-      """
   })
 }
 
