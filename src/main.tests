@@ -20,10 +20,44 @@ pub fn demand_file(quantity: Int, first: Int) -> Text {
   text
 }
 
-pub fn output_of(command: Str) -> Text {
-  finished = run_command(command)
+// Runs a command that has to succeed.
+pub fn output_of(command: Str) -> Text { output_on_success(run_command(command)) }
+
+pub fn output_after_dry_run(issue: Str) -> Text { output_on_success(run_after_dry_run(issue)) }
+
+pub fn output_on_success(finished: CommandResult) -> Text {
   expect (finished.exit_code, finished.stderr) == (0, "")
   finished.stdout
+}
+
+// Runs a command that has to leave the book exactly as it was, or absent if there was none.
+pub fn run_without_saving(command: Str) -> CommandResult {
+  saved = read_file("book")
+  finished = run_command(command)
+  expect read_file("book") == saved
+  finished
+}
+
+// Runs an issue command as a dry run, and then for real. The dry run has to save nothing, and to
+// foretell all that the command then does. If it's refused, the real run has to save nothing
+// either.
+pub fn run_after_dry_run(issue: Str) -> CommandResult {
+  history = output_of("history book")
+  preview = run_without_saving("{issue} --dry-run")
+  if preview.exit_code != 0 {
+    expect run_without_saving(issue) == preview
+    return preview
+  }
+
+  finished = run_command(issue)
+  notice = if output_of("history book") == history {
+    "Dry run: this would make no new release.\n"
+  } else {
+    "Dry run: this release hasn't been saved.\n"
+  }
+
+  expect preview == CommandResult { ..finished, stdout: notice + finished.stdout }
+  finished
 }
 
 // It's Wednesday 2026-01-14, and last week's release called off 100 parts a week.
@@ -55,9 +89,8 @@ test "new starts a book, and never replaces one" with scenarios {
         """,
     }
 
-    saved = read_file("book")
-    expect run_command(new_book.replace("Acme", "Other")) == refused(`"book": it already exists`)
-    expect read_file("book") == saved
+    expect run_without_saving(new_book.replace("Acme", "Other"))
+      == refused(`"book": it already exists`)
   })
 }
 
@@ -73,8 +106,7 @@ test "new refuses terms that make no sense" with scenarios {
     ("Acme", "' '"),
   )
   with_tool(() => {
-    expect run_command(new_book.replace(good, bad)).exit_code == 2
-    expect read_file("book") is none
+    expect run_without_saving(new_book.replace(good, bad)).exit_code == 2
   })
 }
 
@@ -98,19 +130,18 @@ test "issue compares with the saved schedule, and remembers receipts and the pea
 
 test "a dry run may look ahead, says what it left out, and saves nothing" with scenarios {
   in_second_week(() => {
-    saved = read_file("book")
     write_file(
       "mixed",
       "part,date,quantity\nBR-7,2026-01-19,0\nBR-7,2026-06-01,70\nX,2026-01-20,1\n",
     )
-    preview = output_of("issue book --demand mixed --date 2026-01-19 --dry-run")
+    dry_run = run_without_saving("issue book --demand mixed --date 2026-01-19 --dry-run")
+    preview = output_on_success(dry_run)
     expect preview.starts_with("Dry run: this release hasn't been saved.\nRelease 2 of 2026-01-19")
     expect preview.ends_with("""
       Left out: demand for 70 parts outside the agreement's weeks
       Left out: 1 row of demand for other parts
 
       """)
-    expect read_file("book") == saved
   })
 }
 
@@ -124,29 +155,26 @@ test "a dry run that would repeat the last release says so" with scenarios {
 
 test "an issue that's refused says why, and changes nothing" with scenarios {
   in_second_week(() => {
-    saved = read_file("book")
     write_file("bad", "date,quantity\n2026-01-20,many\n")
-    expect run_command("issue book --demand high --date 2026-01-15")
+    expect run_without_saving("issue book --demand high --date 2026-01-15")
       == refused("a release can't be dated after today, which is 2026-01-14")
-    expect run_command("issue book --demand high --date 2026-01-04")
+    expect run_without_saving("issue book --demand high --date 2026-01-04")
       == refused("a release can't be dated before the last one, of 2026-01-05")
-    expect run_command("issue book --demand high --receipts receipts --date 2026-01-08")
+    expect run_without_saving("issue book --demand high --receipts receipts --date 2026-01-08")
       == refused("delivery note A is dated after this release, of 2026-01-08")
-    expect run_command("issue book --demand high --receipts high")
+    expect run_without_saving("issue book --demand high --receipts high")
       == refused("can't use the receipts: the first row has no column called note")
-    expect run_command("issue book --demand bad")
+    expect run_without_saving("issue book --demand bad")
       == refused(`can't use the demand: "quantity: must be a whole number, on line 2"`)
-    expect run_command("issue none --demand high") == refused(`"none": no such file or folder`)
-    expect read_file("book") == saved
+    expect run_without_saving("issue none --demand high")
+      == refused(`"none": no such file or folder`)
   })
 }
 
 test "an old date can't change a week that has since been frozen" with scenarios {
   in_second_week(() => {
     move_clock(7 * 24h)
-    sent = output_of("show book --csv")
-    late = run_command("issue book --demand high --date {each("2026-01-05", "2026-01-18")}")
-    expect output_of("show book --csv") == sent
+    late = run_without_saving("issue book --demand high --date {each("2026-01-05", "2026-01-18")}")
     expect late
       == refused("that date's week is over, so give one in this week, or leave out --date")
   })
@@ -197,20 +225,19 @@ test "agree can cancel a backlog" with scenarios {
 
 test "an agreement that's refused says why, and changes nothing" with scenarios {
   in_second_week(() => {
-    saved = read_file("book")
     agree = "agree book --reference call --week"
-    expect run_command("{agree} 2026-01-21 --quantity 205")
+    expect run_without_saving("{agree} 2026-01-21 --quantity 205")
       == refused("the quantity has to be whole packs of 10")
-    expect run_command("{agree} 2026-02-16 --quantity 0") == refused(
+    expect run_without_saving("{agree} 2026-02-16 --quantity 0") == refused(
       "the week of 2026-02-16 is only a forecast, which follows demand without an agreement"
     )
-    expect run_command("{agree} 2026-03-02 --quantity 0")
+    expect run_without_saving("{agree} 2026-03-02 --quantity 0")
       == refused("the week of 2026-03-02 is outside the agreement")
-    expect run_command("{agree} 2026-01-21 --quantity 0 --date 2026-01-15")
+    expect run_without_saving("{agree} 2026-01-21 --quantity 0 --date 2026-01-15")
       == refused("a release can't be dated after today, which is 2026-01-14")
-    expect run_command("agree book --week 2026-01-21 --quantity 0 --reference ''").exit_code == 2
-    expect run_command("agree book --week 2026-01-21 --quantity 0").exit_code == 2
-    expect read_file("book") == saved
+    expect run_without_saving("agree book --week 2026-01-21 --quantity 0 --reference ''").exit_code
+      == 2
+    expect run_without_saving("agree book --week 2026-01-21 --quantity 0").exit_code == 2
   })
 }
 
@@ -241,9 +268,8 @@ test "a damaged book is refused and left alone, as is one with a frozen week edi
     damaged =
       each("", no_baseline, saved.first_bytes(300), before + first_week.replace("10", "11") + after)
     write_file("book", damaged)
-    failed = run_command(each(Change.all).arguments)
+    failed = run_without_saving(each(Change.all).arguments)
     expect failed.exit_code == 1 and failed.stderr.starts_with("calloff: the book is damaged")
-    expect read_file("book") == damaged
   })
 }
 
@@ -396,7 +422,7 @@ test "issue says what it kept, before what it left out, and show doesn't" with s
     write_file("monday", demand_file(quantity, 1))
     write_file("friday", demand_file(100, 2) + "2026-03-02,70\n")
     _ = output_of("issue book --demand monday")
-    expect output_of("issue book --demand friday{each("", " --dry-run")}").ends_with("""
+    expect output_after_dry_run("issue book --demand friday").ends_with("""
       more
 
       Kept: demand for {kept} in the week of 2026-01-12, which the file doesn't list
@@ -409,23 +435,19 @@ test "issue says what it kept, before what it left out, and show doesn't" with s
 
 test "an old demand file is refused, and not even its receipts are saved" with scenarios {
   in_second_week(() => {
-    saved = read_file("book")
     write_file("old", "date,quantity\n{each("2025-01-20", "2026-01-11", "2026-03-02")},100\n")
-    finished = run_command("issue book --demand old --receipts receipts{each("", " --dry-run")}")
+    finished = run_after_dry_run("issue book --demand old --receipts receipts")
     expect finished == refused(stale_demand)
-    expect read_file("book") == saved
   })
 }
 
 test "a count or a safety stock is from 0 to a billion parts" with scenarios {
   in_second_week(() => {
     issue = "issue book --demand steady {each("--count", "--safety")}"
-    saved = read_file("book")
     for wrong in ["-1", "1000000001", "1.5", "1,000", "many", "''", ""] {
-      expect run_command("{issue} {wrong}").exit_code == 2
+      expect run_without_saving("{issue} {wrong}").exit_code == 2
     }
 
-    expect read_file("book") == saved
     for right in [0, 7, 1_000_000_000] { _ = output_of("{issue} {right}") }
   })
 }
@@ -434,11 +456,8 @@ test "a count outside the agreement is refused, and not even its receipts are sa
     with scenarios {
   in_second_week(() => {
     move_clock(47 * 24h)
-    saved = read_file("book")
-    expect run_command(
-      "issue book --demand low --receipts receipts --count 5{each("", " --dry-run")}"
-    ) == refused("a count has to be in a week of the agreement")
-    expect read_file("book") == saved
+    expect run_after_dry_run("issue book --demand low --receipts receipts --count 5")
+      == refused("a count has to be in a week of the agreement")
   })
 }
 
@@ -455,7 +474,6 @@ test "a book whose count is outside the agreement is damaged" with scenarios {
 test "a shutdown is dates separated by commas, or none" with scenarios {
   in_second_week(() => {
     issue = "issue book --demand steady --shutdown"
-    saved = read_file("book")
     for wrong in [
       "",
       "''",
@@ -470,10 +488,9 @@ test "a shutdown is dates separated by commas, or none" with scenarios {
       "2026-02-09 2026-02-16",
       "none --shutdown none",
     ] {
-      expect run_command("{issue} {wrong}").exit_code == 2
+      expect run_without_saving("{issue} {wrong}").exit_code == 2
     }
 
-    expect read_file("book") == saved
     for right in ["2026-02-09", "2026-03-01,2026-01-05,2026-03-01", "none"] {
       _ = output_of("{issue} {right}")
     }
@@ -483,14 +500,11 @@ test "a shutdown is dates separated by commas, or none" with scenarios {
 test "a shutdown outside the agreement is refused, and not even its receipts are saved"
     with scenarios {
   in_second_week(() => {
-    issue = "issue book --demand low --receipts receipts{each("", " --dry-run")}"
-    saved = read_file("book")
+    issue = "issue book --demand low --receipts receipts"
     for outside in ["0000-01-01", "2026-01-04", "2026-03-02", "9999-12-31"] {
-      expect run_command("{issue} --shutdown 2026-02-09,{outside}")
+      expect run_after_dry_run("{issue} --shutdown 2026-02-09,{outside}")
         == refused("a shutdown has to be in a week of the agreement")
     }
-
-    expect read_file("book") == saved
   })
 }
 
@@ -553,17 +567,15 @@ test "a backlog is among them if the release's own week is closed" with scenario
 test "a demand file that stops early is refused, and not even its receipts are saved"
     with scenarios {
   in_second_week(() => {
-    issue = "issue book --demand short --receipts receipts{each("", " --dry-run")}"
+    issue = "issue book --demand short --receipts receipts"
     three_weeks = "date,quantity\n2026-01-05,100\n2026-01-12,100\n2026-01-19,100\n"
-    saved = read_file("book")
     write_file("short", three_weeks)
-    expect run_command(issue) == refused(
+    expect run_after_dry_run(issue) == refused(
       "the demand stops before the week of 2026-02-23. If nothing is needed then, give that week a row with 0"
     )
-    expect read_file("book") == saved
 
     write_file("short", "{three_weeks}{each("2026-02-23", "2026-03-02", "9999-12-31")},0\n")
-    expect output_of(issue).contains("2026-02-23  forecast       0         0    -100")
+    expect output_after_dry_run(issue).contains("2026-02-23  forecast       0         0    -100")
   })
 }
 
@@ -571,11 +583,11 @@ test "issue says when part of a week replaces the whole, and only that run does"
   in_second_week(() => {
     move_clock(2 * 24h)
     write_file("friday", demand_file(100, 2) + "2026-01-16,20\n")
-    issued = run_after_dry_run("issue book --demand friday").stdout
+    issued = output_after_dry_run("issue book --demand friday")
     shown = output_of("show book")
     expect issued
       == "{shown}\nLowered: demand in the week of 2026-01-12, from 100 to 20. Check that the file lists the whole week\n"
-    expect run_after_dry_run("issue book --demand friday").stdout == shown
+    expect output_after_dry_run("issue book --demand friday") == shown
   })
 }
 
@@ -585,7 +597,7 @@ test "lowered weeks come in order, before what was kept or left out" with scenar
     _ = output_of("issue book --demand large")
     move_clock(7 * 24h)
     write_file("less", demand_file(100, 3) + "2026-01-18,1999\n2026-01-05,0\n2026-03-02,70\n")
-    expect run_after_dry_run("issue book --demand less").stdout.ends_with("""
+    expect output_after_dry_run("issue book --demand less").ends_with("""
       more
 
       Lowered: demand in the week of 2026-01-05, from 2,000 to 0. Check that the file lists the whole week
@@ -624,7 +636,6 @@ test "the advice on correcting a receipt gives the date, so that a count still c
 test "a file that lists several parts under another heading is refused" with scenarios {
   problem = "the column called part number seems to list several parts. Call it part, or remove it"
   in_second_week(() => {
-    saved = read_file("book")
     write_file("mixed", "part number,date,quantity\nBR-7,2026-02-23,100\nXY-9,2026-02-23,5000\n")
     write_file(
       "notes",
@@ -634,7 +645,6 @@ test "a file that lists several parts under another heading is refused" with sce
       == refused("can't use the demand: {problem}")
     expect run_after_dry_run("issue book --demand steady --receipts notes")
       == refused("can't use the receipts: {problem}")
-    expect read_file("book") == saved
   })
 }
 
@@ -684,25 +694,6 @@ fn command_for(request: Request) -> Text {
   }
 }
 
-// A dry run has to save nothing, and foretell all that the command then does.
-fn run_after_dry_run(command: Str) -> CommandResult {
-  (saved, history) = (read_file("book"), output_of("history book"))
-  preview = run_command("{command} --dry-run")
-  expect read_file("book") == saved
-
-  finished = run_command(command)
-  notice = if finished.exit_code != 0 {
-    ""
-  } else if output_of("history book") == history {
-    "Dry run: this would make no new release.\n"
-  } else {
-    "Dry run: this release hasn't been saved.\n"
-  }
-
-  expect preview == CommandResult { ..finished, stdout: notice + finished.stdout }
-  finished
-}
-
 type Steps = List<Step> where it.size <= 12
 
 test "the commands agree with the model, and each release is shown again as it was issued" (
@@ -721,19 +712,20 @@ test "the commands agree with the model, and each release is shown again as it w
       ].join(" ")
     )
     final = play(setup, steps, (request, is_accepted, expected) => {
-      saved = read_file("book")
       command = command_for(request)
       finished = if request is :issue(_, _, _, _) {
         run_after_dry_run(command)
-      } else {
+      } else if is_accepted {
         run_command(command)
+      } else {
+        run_without_saving(command)
       }
 
       expect finished.exit_code == if is_accepted { 0 } else { 1 }
       if is_accepted {
         expect plain_lines(finished.stdout) == expected.output(request)
       } else {
-        expect finished.stdout == "" and read_file("book") == saved
+        expect finished.stdout == ""
       }
     })
 
