@@ -15,6 +15,13 @@ import ./terms { Name, NetReceived, Packs, Quantity, Received, Terms, Week, Week
 // The date that a release carries, and the day on which it was really entered.
 pub data Dates { effective: time.Date, entered: time.Date }
 
+// What the planner can give with a schedule. Each stays in force until it's given again.
+pub data Adjustments {
+  count: Quantity? = none,  // What was on hand when the release's week began.
+  safety_stock: Quantity? = none,
+  shutdown_days: List<time.Date>? = none,  // A day of each week in which the supplier is closed.
+}
+
 // The supplier's consent to change one week. The reference says where that's written down.
 pub data Agreement { week: Week, reference: Name }
 
@@ -137,17 +144,12 @@ pub spec fn Book.extends(self, earlier: Book) -> Bool {
 pub fn Book.new(terms: Terms) -> Book { Book { terms, releases: [], ledger: Ledger {} } }
 
 // Releases the next schedule. `fresh` has the demand for each week that the factory listed.
-// `counted` is what was on hand when the release's week began, and `shutdown` has a day of each
-// week in which the supplier is closed. Without one of those, or without `safety`, the last one
-// stays in force.
 pub fn Book.issue(
   edit self,
   dates: Dates,
   fresh: Demand,
   receipts: [Receipt] = [],
-  counted: Quantity? = none,
-  safety: Quantity? = none,
-  shutdown: List<time.Date>? = none,
+  given: Adjustments = Adjustments {},
 ) {
   require fresh.by_week.size == @terms.weeks
   claim @terms == old @terms and @releases.starts_with(old @releases)
@@ -182,8 +184,8 @@ pub fn Book.issue(
         or any week, listed in fresh.by_week { week >= own_week and listed is not none })
       and (old @ledger).accepts(receipts, (old self).earliest_delivery(dates), dates.effective)
       and (old @ledger).total_with(receipts) >= 0
-      and (counted is none or 0 <= own_week < @terms.weeks)
-      and if shutdown is some(days) {
+      and (given.count is none or 0 <= own_week < @terms.weeks)
+      and if given.shutdown_days is some(days) {
         every day in days { is_during(@terms, day) }
       }
       and not stops_early(fresh, old @releases, own_week))
@@ -196,7 +198,7 @@ pub fn Book.issue(
       and last.agreement is none
       and last.received == (old @ledger).total_with(receipts)
       and has_demand(last, old @releases, fresh.by_week)
-      and last.safety_stock == (safety else (old @releases).last()?.safety_stock else 0)
+      and last.safety_stock == (given.safety_stock else (old @releases).last()?.safety_stock else 0)
       and is_best(@terms, old @releases, last)
   }
 
@@ -204,14 +206,15 @@ pub fn Book.issue(
   // entered.
   claim if succeeds {
     @releases.last() is some(last)
-      and has_count(last, old @releases, counted)
+      and has_count(last, old @releases, given.count)
       and if last.count is some(count) {
         count.received_before == promises.received_before(@terms, @ledger, count.week)
       }
   }
 
   claim if succeeds {
-    @releases.last() is some(last) and has_shutdown(@terms, last, old @releases, shutdown)
+    @releases.last() is some(last)
+      and has_shutdown(@terms, last, old @releases, given.shutdown_days)
   }
 
   // Nothing is called off from a closed supplier, unless an earlier release binds that week.
@@ -264,9 +267,9 @@ pub fn Book.issue(
   if total < 0 { fail ledger.Problem.negative_total }
   received = Received.of(total) else panic("a billion receipts don't fit in memory")
   demand = @updated_demand(fresh.by_week, now)
-  count = @count_in_force(counted, now, updated)
-  safety_stock = safety else @releases.last()?.safety_stock else 0
-  shutdown_weeks = @shutdown_in_force(shutdown)
+  count = @count_in_force(given.count, now, updated)
+  safety_stock = given.safety_stock else @releases.last()?.safety_stock else 0
+  shutdown_weeks = @shutdown_in_force(given.shutdown_days)
   @refuse_short_demand(fresh, now)
   outlook = Outlook { demand, received, count, safety_stock }
   packs = supply.best_schedule(@terms, @allowances(now, shutdown_weeks), outlook)

@@ -1,4 +1,7 @@
-import ./helpers { days_in, in_week, last_packs, receipt, sample_book, sample_terms, steady }
+import ./helpers {
+  count_of, in_week, last_packs, receipt, safety_stock_of, sample_book, sample_terms, shutdown_in,
+  steady,
+}
 
 test "the first release rounds the running total up to whole packs, after the opening stock" {
   var book = Book.new(Terms { ..sample_terms(), opening_stock: 30 })
@@ -100,7 +103,7 @@ test "any other refusal comes before that of demand which stops early" {
   expect book.issue(in_week(-1), short) fails :before_last_release(_)
   expect book.issue(in_week(1), short) fails :stale_demand
   expect book.issue(in_week(0), short, [receipt("A", "2026-01-05", -1)]) fails :negative_total
-  expect book.issue(in_week(0), short, shutdown: days_in([8])) fails :shutdown_outside_agreement
+  expect book.issue(in_week(0), short, given: shutdown_in([8])) fails :shutdown_outside_agreement
 }
 
 test "a release can't be dated before the last one" {
@@ -244,7 +247,7 @@ fn last_stock(book: Book) -> List<Int> {
 // Of the first week's 100 parts, 70 are on record when a count finds 5.
 fn counted_book() -> Book {
   var book = sample_book()
-  book.issue(in_week(1, 2), steady(100), [receipt("A", "2026-01-09", 70)], counted: 5)
+  book.issue(in_week(1, 2), steady(100), [receipt("A", "2026-01-09", 70)], given: count_of(5))
   book
 }
 
@@ -271,9 +274,9 @@ test "restating demand from before a count moves no stock and no quantity" (rest
 
 test "a count stays in force until another replaces it, which makes a release by itself" {
   var book = counted_book()
-  book.issue(in_week(1, 2), steady(100), counted: each(none, some(5)))
+  book.issue(in_week(1, 2), steady(100), given: count_of(each(none, some(5))))
   expect book == counted_book()
-  book.issue(in_week(1, 2), steady(100), counted: 6)
+  book.issue(in_week(1, 2), steady(100), given: count_of(6))
   expect book.releases.size == 3 and last_packs(book) == last_packs(counted_book())
   book.agree(in_week(2), day_in(2), 100, "mail")
   book.issue(in_week(9), steady(100))
@@ -283,27 +286,31 @@ test "a count stays in force until another replaces it, which makes a release by
 test "a count has to be in a week of the agreement, but other refusals come first" {
   var book = Book.new(sample_terms())
   for dates in [in_week(-1, 6), in_week(8)] {
-    expect book.issue(dates, steady(100), counted: 0) fails :count_outside_agreement
+    expect book.issue(dates, steady(100), given: count_of(0)) fails :count_outside_agreement
   }
 
   returned = receipt("A", "2026-01-05", -1)
-  expect book.issue(in_week(8), steady(100), [returned], counted: 0) fails :negative_total
-  expect book.issue(in_week(-1), steady(100, first: 8), counted: 0) fails :stale_demand
-  for dates in [in_week(0), in_week(7, 6)] { book.issue(dates, steady(100), counted: 0) }
-  expect book.issue(in_week(-1), steady(100), counted: 0) fails :before_last_release(_)
+  expect book.issue(in_week(8), steady(100), [returned], given: count_of(0)) fails :negative_total
+  expect book.issue(in_week(-1), steady(100, first: 8), given: count_of(0)) fails :stale_demand
+  for dates in [in_week(0), in_week(7, 6)] { book.issue(dates, steady(100), given: count_of(0)) }
+  expect book.issue(in_week(-1), steady(100), given: count_of(0)) fails :before_last_release(_)
 }
 
 test "a count may write off more than any one week can hold" {
   var book = Book.new(Terms { ..sample_terms(), pack_size: 1 })
   receipts = List.filled_by(60, number => receipt("DN-{number}", "2026-01-05", 1_000_000_000))
-  book.issue(in_week(1), steady(100, first: 2), receipts, counted: 0)
+  book.issue(in_week(1), steady(100, first: 2), receipts, given: count_of(0))
   expect last_packs(book).sum() == 60_000_000_600
   expect last_stock(book)[1..].all(stock => stock == 0)
 }
 
 test "a safety stock is bought at once, and run down as demand ends" {
   var book = Book.new(sample_terms())
-  book.issue(in_week(0), Demand { by_week: [100, 100, 100, 100, 20, 10, 0, 0] }, safety: 45)
+  book.issue(
+    in_week(0),
+    Demand { by_week: [100, 100, 100, 100, 20, 10, 0, 0] },
+    given: safety_stock_of(45),
+  )
   expect last_packs(book) == [15, 10, 10, 8, 0, 0, 0, 0]
   expect last_stock(book) == [50, 50, 50, 30, 10, 0, 0, 0]
 }
@@ -311,80 +318,77 @@ test "a safety stock is bought at once, and run down as demand ends" {
 test "frozen weeks and the percentage bind a safety stock, however often it's raised" {
   var book = sample_book()
   for safety in [100, 1_000_000_000] {
-    book.issue(in_week(0), steady(100), safety: safety)
+    book.issue(in_week(0), steady(100), given: safety_stock_of(safety))
     expect last_packs(book)[..5] == [10, 10, 12, 12, 12] and last_packs(book).sum() == 80
   }
 }
 
 test "a safety stock stays in force until it's changed, which makes a release by itself" {
   var book = Book.new(sample_terms())
-  book.issue(in_week(0), steady(100), safety: 45)
-  book.issue(in_week(0), steady(100), safety: each(none, some(45)))
+  book.issue(in_week(0), steady(100), given: safety_stock_of(45))
+  book.issue(in_week(0), steady(100), given: safety_stock_of(each(none, some(45))))
   expect book.releases.size == 1
-  book.issue(in_week(0), steady(100), safety: 46)
+  book.issue(in_week(0), steady(100), given: safety_stock_of(46))
   expect last_packs(book) == book.releases[0].packs
   book.agree(in_week(1), day_in(1), 100, "mail")
   book.issue(in_week(2), steady(100))
-  book.issue(in_week(2), steady(100), safety: 0)
+  book.issue(in_week(2), steady(100), given: safety_stock_of(0))
   expect book.releases.map(release => release.safety_stock) == [45, 46, 46, 46, 0]
 }
 
 test "shutdown weeks stay in force until they're replaced, which makes a release by itself" {
   var book = sample_book()
-  book.issue(in_week(2), steady(100), shutdown: days_in([0, 1]))
-  book.issue(in_week(2), steady(100), shutdown: days_in([1]))
+  book.issue(in_week(2), steady(100), given: shutdown_in([0, 1]))
+  book.issue(in_week(2), steady(100), given: shutdown_in([1]))
   book.agree(in_week(2), day_in(2), 100, "mail")
   book.issue(in_week(3), steady(100))
-  book.issue(in_week(3), steady(100), shutdown: days_in([]))
+  book.issue(in_week(3), steady(100), given: shutdown_in([]))
   expect book.releases.map(release => release.shutdown_weeks) == [[], [0, 1], [1], [1], [1], []]
   expect book.releases.all(release => release.packs == last_packs(sample_book()))
 }
 
 test "the same shutdown weeks make no new release, by whichever days and in whatever order" {
   var book = Book.new(sample_terms())
-  book.issue(in_week(0), steady(100), shutdown: days_in([3, 6]))
+  book.issue(in_week(0), steady(100), given: shutdown_in([3, 6]))
   same_weeks = [in_week(6, 6), in_week(3), in_week(6)].map(dates => dates.effective)
-  book.issue(in_week(0), steady(100), shutdown: each(none, some(same_weeks)))
+  again = Adjustments { shutdown_days: each(none, some(same_weeks)) }
+  book.issue(in_week(0), steady(100), given: again)
   expect book.releases.size == 1
 }
 
 test "a shutdown has to be in a week of the agreement, but other refusals come first" {
   var book = Book.new(sample_terms())
-  shutdown: List<time.Date> = [day_in(3), each(in_week(-1, 6), in_week(8)).effective]
-  expect book.issue(in_week(0), steady(100), shutdown: shutdown) fails :shutdown_outside_agreement
+  outside = Adjustments { shutdown_days: [day_in(3), each(in_week(-1, 6), in_week(8)).effective] }
+  expect book.issue(in_week(0), steady(100), given: outside) fails :shutdown_outside_agreement
 
   returned = receipt("A", "2026-01-05", -1)
-  expect book.issue(in_week(0), steady(100), [returned], shutdown: shutdown) fails :negative_total
-  expect book.issue(in_week(0), steady(100, first: 8), shutdown: shutdown) fails :stale_demand
-  expect book.issue(
-    in_week(8),
-    steady(100),
-    counted: 0,
-    shutdown: shutdown,
-  ) fails :count_outside_agreement
+  expect book.issue(in_week(0), steady(100), [returned], outside) fails :negative_total
+  expect book.issue(in_week(0), steady(100, first: 8), given: outside) fails :stale_demand
+  also_counted = Adjustments { ..outside, count: 0 }
+  expect book.issue(in_week(8), steady(100), given: also_counted) fails :count_outside_agreement
 
-  ends: List<time.Date> = [book.terms.start, book.terms.last_day()]
-  book.issue(in_week(8), steady(100), shutdown: ends)
-  expect book.issue(in_week(0), steady(100), shutdown: shutdown) fails :before_last_release(_)
+  ends = Adjustments { shutdown_days: [book.terms.start, book.terms.last_day()] }
+  book.issue(in_week(8), steady(100), given: ends)
+  expect book.issue(in_week(0), steady(100), given: outside) fails :before_last_release(_)
 }
 
 test "a first release calls off nothing in a shutdown week, whatever its zone" {
   var book = Book.new(sample_terms())
-  book.issue(in_week(0), steady(100), shutdown: days_in([0, 3, 4, 7]))
+  book.issue(in_week(0), steady(100), given: shutdown_in([0, 3, 4, 7]))
   expect last_packs(book) == [0, 20, 30, 0, 0, 10, 20, 0]
   expect last_stock(book) == [-100, 0, 200, 100, 0, 0, 100, 0]
 }
 
 test "what earlier weeks can't take is called off after the shutdown" {
   var book = sample_book()
-  book.issue(in_week(0), steady(100), shutdown: days_in([5]))
+  book.issue(in_week(0), steady(100), given: shutdown_in([5]))
   expect last_packs(book) == [10, 10, 12, 12, 12, 0, 14, 10]
 }
 
 test "a shutdown leaves a frozen week alone, and cuts a flexible one by one percentage a week" {
   var book = sample_book()
   for day in 0..7 {
-    book.issue(in_week(1, day), steady(100), shutdown: days_in([0, 2, 5]))
+    book.issue(in_week(1, day), steady(100), given: shutdown_in([0, 2, 5]))
     expect last_packs(book) == [10, 10, 10, 10, 12, 8, 10, 10]
   }
 
@@ -394,7 +398,7 @@ test "a shutdown leaves a frozen week alone, and cuts a flexible one by one perc
 
 test "an agreement can empty a shutdown week or fill it, and holds as in any other" {
   var book = sample_book()
-  book.issue(in_week(1), steady(100), shutdown: days_in([2, 5]))
+  book.issue(in_week(1), steady(100), given: shutdown_in([2, 5]))
   book.agree(in_week(1), day_in(2), 0, "closed")
   book.agree(in_week(1), day_in(5), 200, "from the depot")
   book.issue(in_week(1), steady(100))
@@ -403,8 +407,8 @@ test "an agreement can empty a shutdown week or fill it, and holds as in any oth
 
 test "a week that's taken off the list is bound like any other" {
   var book = Book.new(sample_terms())
-  book.issue(in_week(0), steady(100), shutdown: days_in([4, 7]))
-  book.issue(in_week(1), steady(100), shutdown: days_in([]))
+  book.issue(in_week(0), steady(100), given: shutdown_in([4, 7]))
+  book.issue(in_week(1), steady(100), given: shutdown_in([]))
   expect last_packs(book) == [10, 10, 10, 20, 0, 10, 10, 10]
 }
 

@@ -2,6 +2,7 @@
 
 import cli
 import time
+import ./book { Adjustments }
 import ./terms {
   Length, Name, PackSize, Percent, Price, Quantity, Start, Terms, WeekCount, max_weeks,
 }
@@ -65,6 +66,10 @@ pub data Issue {
 }
 
 pub Issue is cli.Cli { shutdown as "--shutdown DATES", date as "--date DATE" }
+
+pub fn Issue.adjustments(self) -> Adjustments {
+  Adjustments { count: @count, safety_stock: @safety, shutdown_days: @shutdown?.days }
+}
 
 pub data Shutdown { days: List<time.Date> }
 

@@ -1,5 +1,5 @@
 import time
-import ./book { Book, Dates }
+import ./book { Adjustments, Book, Dates }
 import ./inputs { Demand }
 import ./ledger { Movement, Receipt }
 import ./terms { Name, Packs, Quantity, Terms }
@@ -34,8 +34,14 @@ pub fn in_week(week: Int, day: Int = 0) -> Dates {
   Dates { effective, entered: effective }
 }
 
-// The Wednesday of each of these weeks of the sample agreement.
-pub fn days_in(weeks: [Int]) -> List<time.Date> { weeks.map(week => in_week(week, 2).effective) }
+pub fn count_of(parts: Quantity?) -> Adjustments { Adjustments { count: parts } }
+
+pub fn safety_stock_of(parts: Quantity?) -> Adjustments { Adjustments { safety_stock: parts } }
+
+// A shutdown in these weeks of the sample agreement, each given by its Wednesday.
+pub fn shutdown_in(weeks: [Int]) -> Adjustments {
+  Adjustments { shutdown_days: weeks.map(week => in_week(week, 2).effective) }
+}
 
 // The same demand in every week of the sample agreement from `first` on.
 pub fn steady(quantity: Quantity, first: Int = 0) -> Demand {

@@ -47,21 +47,21 @@ fn run(command: Command) -> Text {
 
 fn issue(path: Path, options: Issue) -> Text {
   claim if options.dry_run { io.update never called }
-  claim before Book.issue(_, _, fresh, _, _, _, _) {
+  claim before Book.issue(_, _, fresh, _, _) {
     last inputs.read_demand returned given and fresh == given
   }
 
   // The book gets the receipts that were read, and only a dry run is dated after today.
-  claim before Book.issue(_, _, _, rows, _, _, _) {
+  claim before Book.issue(_, _, _, rows, _) {
     options.receipts is none or (last inputs.read_receipts returned given and rows == given.rows)
   }
 
-  claim before Book.issue(_, dates, _, _, _, _, _) {
-    options.dry_run or dates.effective <= dates.entered
-  }
+  claim before Book.issue(_, dates, _, _, _) { options.dry_run or dates.effective <= dates.entered }
 
-  claim before Book.issue(_, _, _, _, counted, safety, shutdown) {
-    counted == options.count and safety == options.safety and shutdown == options.shutdown?.days
+  claim before Book.issue(_, _, _, _, given) {
+    given.count == options.count
+      and given.safety_stock == options.safety
+      and given.shutdown_days == options.shutdown?.days
   }
 
   claim if succeeds and not options.dry_run {
@@ -83,10 +83,9 @@ fn issue(path: Path, options: Issue) -> Text {
   }
 
   dates = dates_for(options.date)
-  shutdown = options.shutdown?.days
   var warning = "", saved_count = current.releases.size
   if options.dry_run {
-    current.issue(dates, demand, receipts.rows, options.count, options.safety, shutdown)
+    current.issue(dates, demand, receipts.rows, options.adjustments())
     warning = if current.releases.size == saved_count {
       "Dry run: this would make no new release.\n"
     } else {
@@ -96,7 +95,7 @@ fn issue(path: Path, options: Issue) -> Text {
     refuse_future(dates)
     updated = storage.update(path, (edit latest) => {
       if latest.terms != current.terms { fail error.other("the book was replaced during this run") }
-      latest.issue(dates, demand, receipts.rows, options.count, options.safety, shutdown)
+      latest.issue(dates, demand, receipts.rows, options.adjustments())
     })
 
     // Another run may have made a release since the book was first read.

@@ -1,6 +1,7 @@
 // A slow model of the program, which is written from the rules and calls none of its code.
 
 import time
+import ./book { Adjustments }
 import ./helpers { in_week }
 import ./inputs { Demand }
 import ./ledger { Receipt }
@@ -11,14 +12,8 @@ const ample = 200  // More packs than any generated demand needs.
 
 // Every day is counted from the start of the agreement.
 pub type Request =
-  | issue(day: Int, demand: Demand, receipts: List<Receipt>, options: Options)
+  | issue(day: Int, demand: Demand, receipts: List<Receipt>, given: Adjustments)
   | agree(day: Int, about_day: Int, parts: Quantity)
-
-pub data Options {
-  count: Quantity? = none,
-  safety: Quantity? = none,
-  shutdown: List<time.Date>? = none,
-}
 
 data Counted { week: Int, parts: Int }
 
@@ -53,17 +48,17 @@ fn Issued.target(self, week: Int) -> Int {
 // Returns false, and changes nothing, if the request has to be refused.
 pub fn Model.apply(edit self, request: Request) -> Bool {
   next = match request {
-    :issue(day, listed, receipts, options) => {
+    :issue(day, listed, receipts, given) => {
       if not (@accepts_day(day) and @accepts_receipts(day, receipts)) { return false }
       if is_stale(day, listed.by_week) or @stops_early(day, listed) { return false }
-      if options.count is not none and not (0 <= day < 7 * weeks) { return false }
-      if options.shutdown is some(dates)
+      if given.count is not none and not (0 <= day < 7 * weeks) { return false }
+      if given.shutdown_days is some(dates)
           and dates.any(date => date < date_of(0) or date >= date_of(7 * weeks)) {
         return false
       }
 
       for receipt in receipts { @receipts.push_unique(receipt) }
-      @planned(day, listed.by_week, options)
+      @planned(day, listed.by_week, given)
     }
     :agree(day, about_day, parts) => {
       week = about_day.floor_div(7)
@@ -133,8 +128,8 @@ fn Model.can_give(self, release: Issued, week: Int, packs: Int) -> Bool {
     and not (release.is_shut[week] and @permits(release.week(), week, packs - 1))
 }
 
-fn Model.shutdown(self, options: Options) -> List<Bool> {
-  dates = options.shutdown else return @issued.last()?.is_shut else List.filled(weeks, false)
+fn Model.shutdown(self, given: Adjustments) -> List<Bool> {
+  dates = given.shutdown_days else return @issued.last()?.is_shut else List.filled(weeks, false)
   List.filled_by(
     weeks,
     week => dates.any(date => date_of(7 * week) <= date <= date_of(7 * week + 6)),
@@ -154,9 +149,9 @@ fn Model.permits(self, now: Int, week: Int, packs: Int) -> Bool {
 
 // Starts from the most that's permitted, and takes packs away, earliest first, while no week gets
 // further below its target.
-fn Model.planned(self, day: Int, listed: [Quantity?], options: Options) -> Issued {
+fn Model.planned(self, day: Int, listed: [Quantity?], given: Adjustments) -> Issued {
   now = day.floor_div(7)
-  counted = options.count.map(parts => Counted { week: now, parts }) else @issued.last()?.counted
+  counted = given.count.map(parts => Counted { week: now, parts }) else @issued.last()?.counted
   uncounted = @receipts.filter(
     receipt => not (counted is some(count) and receipt.date < date_of(7 * count.week))
   )
@@ -165,8 +160,8 @@ fn Model.planned(self, day: Int, listed: [Quantity?], options: Options) -> Issue
     packs: List.filled(weeks, 0),
     demand: List.filled(weeks, 0),
     received: @receipts.sum(receipt => receipt.quantity),
-    safety: options.safety else @issued.last()?.safety else 0,
-    is_shut: @shutdown(options),
+    safety: given.safety_stock else @issued.last()?.safety else 0,
+    is_shut: @shutdown(given),
     counted,
     received_since: uncounted.sum(receipt => receipt.quantity),
     horizon: now + @terms.material_weeks,

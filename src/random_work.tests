@@ -1,12 +1,12 @@
 // Runs random weeks of work, with the mistakes that a planner might make, through a Book and
 // through the model.
 
-import ./book { Book }
+import ./book { Adjustments, Book }
 import ./export
 import ./helpers { in_week, sample_terms }
 import ./inputs { Demand }
 import ./ledger { Receipt }
-import ./model { Model, Options, Request, date_of, plain_lines, weeks }
+import ./model { Model, Request, date_of, plain_lines, weeks }
 import ./report
 import ./terms { Money, Quantity, Terms }
 
@@ -32,12 +32,10 @@ pub data Setup {
   goes_beyond: Bool,  // Every demand file has a row after the agreement, so none stops early.
 }
 
-data Given { count: Parts? = none, safety: Parts? = none }
-
 pub type Step =
   | wait(days: Slot)
   | skip(whole_weeks: Few)
-  | issue(demand: [Parts?; 8], delivered: Delivered, given: Given)
+  | issue(demand: [Parts?; 8], delivered: Delivered, count: Parts?, safety_stock: Parts?)
   | issue_with_late_note(demand: [Parts?; 8], delivered: Delivered, days_late: Parts)
   | issue_with_all_receipts(demand: [Parts?; 8], delivered: Delivered)
   | issue_with_shutdown(demand: [Parts?; 8], days: [ClosedDay?; 3])
@@ -78,21 +76,23 @@ pub fn play(setup: Setup, steps: [Step], check: fn(Request, Bool, Model)) -> Mod
         day += 7 * whole_weeks
         continue
       }
-      :issue(demand, quantity, given) =>
-        :issue(day, setup.listed(demand), [Receipt { ..fresh, quantity }], given.options())
+      :issue(demand, quantity, count, safety_stock) => {
+        given = Adjustments { count: as_quantity(count), safety_stock: as_quantity(safety_stock) }
+        :issue(day, setup.listed(demand), [Receipt { ..fresh, quantity }], given)
+      }
       :issue_with_late_note(demand, quantity, days_late) => {
         late = Receipt { ..fresh, quantity, date: date_of(day - days_late) }
-        :issue(day, setup.listed(demand), [late], Options {})
+        :issue(day, setup.listed(demand), [late], Adjustments {})
       }
       :issue_with_all_receipts(demand, quantity) => :issue(
         day,
         setup.listed(demand),
         [Receipt { ..fresh, quantity }] + model.receipts,
-        Options {},
+        Adjustments {},
       )
       :issue_with_shutdown(demand, days) => {
-        shutdown = days.filter_map(given => given.map(closed => date_of(closed)))
-        :issue(day, setup.listed(demand), [fresh], Options { shutdown })
+        shutdown_days = days.filter_map(given => given.map(closed => date_of(closed)))
+        :issue(day, setup.listed(demand), [fresh], Adjustments { shutdown_days })
       }
       :odd_issue(demand, oddity, by) => {
         known = model.receipts.get(by) else model.receipts.last() else fresh
@@ -109,7 +109,7 @@ pub fn play(setup: Setup, steps: [Step], check: fn(Request, Bool, Model)) -> Mod
           if oddity is :backdated { day - by } else { day },
           setup.listed(demand),
           receipts,
-          Options {},
+          Adjustments {},
         )
       }
       :agree(week, packs) => :agree(day, 7 * week + number % 7, packs * (setup.pack + 1))
@@ -129,24 +129,13 @@ fn Setup.listed(self, demand: [Parts?]) -> Demand {
   Demand { by_week: demand.map(as_quantity), goes_beyond: @goes_beyond }
 }
 
-fn Given.options(self) -> Options {
-  Options { count: as_quantity(@count), safety: as_quantity(@safety) }
-}
-
 fn as_quantity(given: Parts?) -> Quantity? { given.map(parts => Quantity(parts)) }
 
 // Returns false if the request is refused.
 fn carry_out(edit real: Book, request: Request) -> Bool {
   {
     match request {
-      :issue(day, demand, receipts, options) => real.issue(
-        in_week(0, day),
-        demand,
-        receipts,
-        options.count,
-        options.safety,
-        options.shutdown,
-      )
+      :issue(day, demand, receipts, given) => real.issue(in_week(0, day), demand, receipts, given)
       :agree(day, about_day, parts) =>
         real.agree(in_week(0, day), date_of(about_day), parts, "mail")
     }
@@ -194,7 +183,10 @@ test "it also agrees after a large early delivery" (
     goes_beyond: true,
   }
 
-  compare_with_model(movable, [:issue([some(8); 8], 0, Given {}), :issue(demand, early, Given {})])
+  compare_with_model(movable, [
+    :issue([some(8); 8], 0, none, none),
+    :issue(demand, early, none, none),
+  ])
 }
 
 // Nor does it often have a count, and then a late note while there are weeks left to plan.
@@ -202,14 +194,15 @@ test "it also agrees when a note comes late, with any count and safety stock" (
   setup: Setup,
   demand: [Parts?; 8],
   delivered: [Delivered; 3],
-  given: Given,
+  count: Parts?,
+  safety_stock: Parts?,
   days_late: Slot,
 ) {
   set_time_limit(120s)
   compare_with_model(Setup { ..setup, first_day: 3, goes_beyond: true }, [
-    :issue([some(8); 8], delivered[0], Given {}),
+    :issue([some(8); 8], delivered[0], none, none),
     :skip(1),
-    :issue([some(8); 8], delivered[1], given),
+    :issue([some(8); 8], delivered[1], count, safety_stock),
     :issue_with_late_note(demand, delivered[2], days_late),
   ])
 }
@@ -220,7 +213,8 @@ test "it also agrees as a shutdown is given, changed and agreed on" (
   demand: [Parts?; 8],
   closed: [[Slot; 2]; 2],
   delivered: Delivered,
-  given: Given,
+  count: Parts?,
+  safety_stock: Parts?,
   agreed: Parts,
 ) {
   set_time_limit(120s)
@@ -229,8 +223,8 @@ test "it also agrees as a shutdown is given, changed and agreed on" (
     :skip(1),
     :issue_with_shutdown([some(12); 8], [7 * closed[1][0], 7 * closed[1][1] + 6, none]),
     :agree(closed[1][0], agreed),
-    :issue(demand, delivered, given),
+    :issue(demand, delivered, count, safety_stock),
     :skip(1),
-    :issue(demand, 0, Given {}),
+    :issue(demand, 0, none, none),
   ])
 }

@@ -1,5 +1,7 @@
-import ./book { Dates }
-import ./helpers { days_in, in_week, receipt, sample_book, sample_terms, steady }
+import ./book { Adjustments, Dates }
+import ./helpers {
+  count_of, in_week, receipt, safety_stock_of, sample_book, sample_terms, shutdown_in, steady,
+}
 import ./terms { Money, Quantity, WeekCount }
 
 test "a rise in demand, with a short delivery" {
@@ -74,14 +76,18 @@ test "a count is set against the records, which ignore earlier counts" {
   )
   var book = sample_book(), demand = steady(100)
   demand.by_week[0] = used
-  book.issue(in_week(0), demand, counted: 77)
-  book.issue(in_week(1, 3), demand, [receipt("A", "2026-01-11", 100)], counted)
+  book.issue(in_week(0), demand, given: count_of(77))
+  book.issue(in_week(1, 3), demand, [receipt("A", "2026-01-11", 100)], count_of(counted))
   expect describe_last(book).contains("\nCount of 2026-01-12: {figures}\n\nMaterial")
 }
 
 test "a week that's below target is listed if its stock is zero, but not if it's short or past" {
   var book = sample_book()
-  book.issue(in_week(1), Demand { by_week: [100, 100, 101, 79, 75, 100, 100, 100] }, safety: 45)
+  book.issue(
+    in_week(1),
+    Demand { by_week: [100, 100, 101, 79, 75, 100, 100, 100] },
+    given: safety_stock_of(45),
+  )
   expect describe_last(book).contains("""
       1 short by the end of the week of 2026-01-19
     Safety stock: 45.
@@ -94,7 +100,7 @@ test "a week that's below target is listed if its stock is zero, but not if it's
 
 test "once the agreement has ended, the count and the safety stock follow the balance" {
   var book = sample_book()
-  book.issue(in_week(7), steady(100), counted: 3, safety: 1200)
+  book.issue(in_week(7), steady(100), given: Adjustments { count: 3, safety_stock: 1200 })
   book.issue(in_week(8), steady(100))
   expect describe_last(book).contains("""
     Backlog: 800.
@@ -117,29 +123,33 @@ test "the shutdown weeks come last, in order, from the release's own on" {
     (8, ""),
   )
   var book = Book.new(sample_terms())
-  book.issue(in_week(-1), steady(100), safety: 5, shutdown: days_in([6, 0, 3]))
+  book.issue(in_week(-1), steady(100), given: Adjustments {
+    ..shutdown_in([6, 0, 3]),
+    safety_stock: 5,
+  })
+
   book.issue(in_week(now, 6), steady(100))
   expect describe_last(book).contains("\nSafety stock: 5.\n{line}\nMaterial")
 }
 
 test "history remarks on a change of safety stock, after the count and before the rest" {
   var book = Book.new(sample_terms())
-  book.issue(in_week(0), steady(100), safety: 0)
+  book.issue(in_week(0), steady(100), given: safety_stock_of(0))
   late = Dates { ..in_week(0), entered: in_week(0, 1).entered }
-  book.issue(late, steady(100), counted: 15, safety: 1200)
-  book.issue(in_week(1), steady(100), safety: 1200)
-  book.issue(in_week(1), steady(100), safety: 0)
+  book.issue(late, steady(100), given: Adjustments { count: 15, safety_stock: 1200 })
+  book.issue(in_week(1), steady(100), given: safety_stock_of(1200))
+  book.issue(in_week(1), steady(100), given: safety_stock_of(0))
   expect all_remarks(book)
     == ["", "counted 15; safety stock 1,200; entered on 2026-01-06", "", "safety stock 0"]
 }
 
 test "history remarks on a count only if its figure or its week has changed" {
   var book = Book.new(sample_terms())
-  book.issue(in_week(0), steady(100), counted: 1500)
-  book.issue(in_week(0, 1), steady(100), counted: 1500)
-  book.issue(in_week(1), steady(100), counted: 1500)
+  book.issue(in_week(0), steady(100), given: count_of(1500))
+  book.issue(in_week(0, 1), steady(100), given: count_of(1500))
+  book.issue(in_week(1), steady(100), given: count_of(1500))
   book.issue(in_week(1), steady(100), [receipt("late", "2026-01-09", 100)])
-  book.issue(in_week(1), steady(100), counted: 0)
+  book.issue(in_week(1), steady(100), given: count_of(0))
   expect all_remarks(book) == ["counted 1,500", "", "counted 1,500", "", "counted 0"]
 }
 
@@ -173,8 +183,9 @@ test "so can any count and any safety stock" (
 ) {
   var book = Book.new(terms)
   listed = Demand { by_week: demand[..terms.weeks].map(parts => some(parts)) }
+  given = Adjustments { count: counted, safety_stock: safety }
   for day in [terms.start, terms.first_day(week % terms.weeks)] {
-    book.issue(Dates { effective: day, entered: day }, listed, [], counted, safety)
+    book.issue(Dates { effective: day, entered: day }, listed, [], given)
     expect describe_last(book).contains("Count of {day}: {counted.with_commas()}.")
   }
 }

@@ -8,7 +8,7 @@ import /src/random_work { Setup, Step, play }
 // Writes the files that the request needs, and returns its command line.
 fn command_for(request: Request) -> Text {
   match request {
-    :issue(day, demand, receipts, options) => {
+    :issue(day, demand, receipts, given) => {
       // The row from last year keeps the file from being empty. Each week is split over two days.
       var rows = "date,quantity\n2025-01-01,0\n", notes = "note,date,quantity\n"
       if demand.goes_beyond { rows.add("2026-03-02,0\n") }
@@ -24,9 +24,9 @@ fn command_for(request: Request) -> Text {
       write_file("demand", rows)
       write_file("receipts", notes)
       var command = "issue book --demand demand --receipts receipts --date {date_of(day)}"
-      if options.count is some(parts) { command.add(" --count {parts}") }
-      if options.safety is some(parts) { command.add(" --safety {parts}") }
-      if options.shutdown is some(days) {
+      if given.count is some(parts) { command.add(" --count {parts}") }
+      if given.safety_stock is some(parts) { command.add(" --safety {parts}") }
+      if given.shutdown_days is some(days) {
         listed = days.map(closed => "{closed}").join(",")
         command.add(" --shutdown {if days.is_empty() { "none" } else { listed }}")
       }
