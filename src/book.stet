@@ -170,25 +170,25 @@ pub fn Book.issue(
     @ledger.deliveries.get(note) == delivery
   }
 
-  spec today = (old @terms).week_of(dates.entered)
-  spec has_stood =
-    (old @releases).first() is some(first) and (old @terms).week_of(first.dates.entered) < today
+  spec entry_week = (old @terms).week_of(dates.entered)
+  spec has_stood = (old @releases).first() is some(first)
+    and (old @terms).week_of(first.dates.entered) < entry_week
 
   // It's only refused for its date, its receipts, demand that lists no week from its own on, a
   // count or a shutdown outside the agreement, or demand that stops before a later week's need.
-  spec own_week = (old @terms).week_of(dates.effective)
+  spec current_week = (old @terms).week_of(dates.effective)
   claim succeeds
     == ((old self).is_in_order(dates)
-      and not (has_stood and own_week < today)
-      and (own_week >= @terms.weeks - 1
-        or any week, listed in fresh.by_week { week >= own_week and listed is not none })
+      and not (has_stood and current_week < entry_week)
+      and (current_week >= @terms.weeks - 1
+        or any week, listed in fresh.by_week { week >= current_week and listed is not none })
       and (old @ledger).accepts(receipts, (old self).earliest_delivery(dates), dates.effective)
       and (old @ledger).total_with(receipts) >= 0
-      and (given.count is none or 0 <= own_week < @terms.weeks)
+      and (given.count is none or 0 <= current_week < @terms.weeks)
       and if given.shutdown_days is some(days) {
         every day in days { is_during(@terms, day) }
       }
-      and not stops_early(fresh, old @releases, own_week))
+      and not stops_early(fresh, old @releases, current_week))
 
   // The release that stands has this date, these receipts, this demand and this safety stock, and
   // the best schedule.
@@ -218,7 +218,7 @@ pub fn Book.issue(
   }
 
   // Nothing is called off from a closed supplier, unless an earlier release binds that week.
-  spec first_forecast = own_week + (old @terms).frozen_weeks + (old @terms).flexible_weeks
+  spec first_forecast = current_week + (old @terms).frozen_weeks + (old @terms).flexible_weeks
   claim if succeeds {
     @releases.last() is some(last) and every week, packs in last.packs {
       if last.shutdown_weeks.has(week) and packs > 0 {
@@ -229,14 +229,16 @@ pub fn Book.issue(
 
   // Once a schedule has stood into a later week, no date gets around what's permitted today.
   claim if succeeds and has_stood and dates.effective.day_number() <= dates.entered.day_number() {
-    @releases.last() is some(last) and is_permitted(@terms, old @releases, today, last.packs)
+    @releases.last() is some(last) and is_permitted(@terms, old @releases, entry_week, last.packs)
   }
 
   // The demand of a week whose first day has come changes only if that week is listed.
-  spec days_in = dates.effective.day_number() - (old @terms).start.day_number()
+  spec days_since_start = dates.effective.day_number() - (old @terms).start.day_number()
   claim if (old @releases).last() is some(before) and @releases.last() is some(last) {
     every week, listed in fresh.by_week {
-      if 7 * week <= days_in and listed is none { last.demand[week] == before.demand[week] }
+      if 7 * week <= days_since_start and listed is none {
+        last.demand[week] == before.demand[week]
+      }
     }
   }
 
@@ -248,39 +250,40 @@ pub fn Book.issue(
   }
 
   // While a week is still to come, nothing is planned from a list of only weeks that are over.
-  claim if succeeds and days_in < 7 * (@terms.weeks - 1) {
-    any week, listed in fresh.by_week { listed is not none and days_in < 7 * week + 7 }
+  claim if succeeds and days_since_start < 7 * (@terms.weeks - 1) {
+    any week, listed in fresh.by_week { listed is not none and days_since_start < 7 * week + 7 }
   }
 
   // It authorizes material for the weeks before the horizon, and for no others.
-  spec horizon = own_week + (old @terms).material_weeks
+  spec horizon = current_week + (old @terms).material_weeks
   claim if succeeds {
     @releases.last() is some(last)
       and every week in 0..@terms.weeks { (week < last.authorized_weeks) == (week < horizon) }
   }
 
-  now = @week_for(dates)
+  current_week = @terms.week_of(dates.effective)
+  @refuse_date_before_last(dates)
   @refuse_past_week(dates)
-  @refuse_stale_demand(fresh.by_week, now)
+  @refuse_stale_demand(fresh.by_week, current_week)
   updated = @ledger.including(receipts, @earliest_delivery(dates), dates.effective)
   total = updated.total()
   if total < 0 { fail ledger.Problem.negative_total }
   received = Received.of(total) else panic("a billion receipts don't fit in memory")
-  demand = @updated_demand(fresh.by_week, now)
-  count = @count_in_force(given.count, now, updated)
+  demand = @updated_demand(fresh.by_week, current_week)
+  count = @count_in_force(given.count, current_week, updated)
   safety_stock = given.safety_stock else @releases.last()?.safety_stock else 0
   shutdown_weeks = @shutdown_in_force(given.shutdown_days)
-  @refuse_short_demand(fresh, now)
+  @refuse_demand_that_stops_early(fresh, current_week)
   outlook = Outlook { demand, received, count, safety_stock }
-  packs = supply.best_schedule(@terms, @allowances(now, shutdown_weeks), outlook)
+  packs = supply.best_schedule(@terms, @allowances(current_week, shutdown_weeks), outlook)
   next = Release {
     dates,
-    week: now,
-    baseline: @baseline(now),
+    week: current_week,
+    baseline: @baseline(current_week),
     agreement: none,
     packs,
     demand,
-    authorized_weeks: @terms.weeks_before(now + @terms.material_weeks),
+    authorized_weeks: @terms.weeks_before(current_week + @terms.material_weeks),
     received,
     count,
     safety_stock,
@@ -331,37 +334,38 @@ pub fn Book.agree(edit self, dates: Dates, day: time.Date, quantity: Quantity, r
 
   // It authorizes what was authorized, what's past or frozen, and every week up to the agreed one
   // if that's within the material weeks. It authorizes no others.
-  spec own_week = (old @terms).week_of(dates.effective)
+  spec current_week = (old @terms).week_of(dates.effective)
   claim if succeeds {
     @releases.last() is some(last)
       and (old @releases).last() is some(before)
       and every week in 0..@terms.weeks {
         (week < last.authorized_weeks)
           == (week < before.authorized_weeks
-            or week < own_week + @terms.frozen_weeks
-            or week <= agreed_week < own_week + @terms.material_weeks)
+            or week < current_week + @terms.frozen_weeks
+            or week <= agreed_week < current_week + @terms.material_weeks)
       }
   }
 
-  now = @week_for(dates)
+  current_week = @terms.week_of(dates.effective)
+  @refuse_date_before_last(dates)
   week = @terms.week_of(day)
   last = @releases.last() else fail Refusal.nothing_issued
   if not @terms.has_week(week) { fail Refusal.outside_agreement(day) }
-  if @terms.zone(week, now) is :forecast { fail Refusal.only_a_forecast(day) }
+  if @terms.zone(week, current_week) is :forecast { fail Refusal.only_a_forecast(day) }
   if quantity % @terms.pack_size != 0 { fail Refusal.not_whole_packs(@terms.pack_size) }
 
   var packs = last.packs
   packs[week] = quantity / @terms.pack_size
 
   // Later weeks wait for a schedule, since they haven't been planned from fresh demand.
-  var horizon = max(last.authorized_weeks, now + @terms.frozen_weeks)
-  if week < now + @terms.material_weeks { horizon = max(horizon, week + 1) }
+  var horizon = max(last.authorized_weeks, current_week + @terms.frozen_weeks)
+  if week < current_week + @terms.material_weeks { horizon = max(horizon, week + 1) }
 
   next = Release {
     ..last,
     dates,
-    week: now,
-    baseline: @baseline(now),
+    week: current_week,
+    baseline: @baseline(current_week),
     agreement: Agreement { week, reference },
     packs,
     authorized_weeks: @terms.weeks_before(horizon),
@@ -382,44 +386,46 @@ fn Book.would_repeat(self, next: Release) -> Bool {
 }
 
 // Going back to an earlier week would thaw quantities that have since been frozen.
-fn Book.week_for(self, dates: Dates) -> Week {
+fn Book.refuse_date_before_last(self, dates: Dates) {
   if @releases.last() is some(last)
       and dates.effective.day_number() < last.dates.effective.day_number() {
     fail Refusal.before_last_release(last.dates.effective)
   }
-
-  @terms.week_of(dates.effective)
 }
 
 // Planning as of an earlier week would thaw what's frozen today, and spend that week's allowance on
 // top of today's. So earlier weeks can only be entered in the week of the book's first entry.
 fn Book.refuse_past_week(self, dates: Dates) {
   first = @releases.first() else return
-  today = @terms.week_of(dates.entered)
-  if @terms.week_of(dates.effective) < today and @terms.week_of(first.dates.entered) < today {
+  entry_week = @terms.week_of(dates.entered)
+  if @terms.week_of(dates.effective) < entry_week
+      and @terms.week_of(first.dates.entered) < entry_week {
     fail Refusal.week_is_over
   }
 }
 
 // An old file would cut every week that's still to come. From the last week on, there are none.
-fn Book.refuse_stale_demand(self, fresh: [Quantity?], now: Week) {
+fn Book.refuse_stale_demand(self, fresh: [Quantity?], current_week: Week) {
   require fresh.size == @terms.weeks
 
-  if now < @terms.weeks - 1 and fresh[@terms.weeks_before(now)..].all(listed => listed is none) {
+  coming = fresh[@terms.weeks_before(current_week)..]
+  if current_week < @terms.weeks - 1 and coming.all(listed => listed is none) {
     fail Refusal.stale_demand
   }
 }
 
-// A file that was cut short would wipe out the weeks after its latest row, and any of those that
+// A file that was cut off would wipe out the weeks after its latest row, and any of those that
 // then turned flexible would be stuck at zero.
-fn Book.refuse_short_demand(self, fresh: Demand, now: Week) {
+fn Book.refuse_demand_that_stops_early(self, fresh: Demand, current_week: Week) {
   require fresh.by_week.size == @terms.weeks
-  claim fails == stops_early(fresh, @releases, now)
+  claim fails == stops_early(fresh, @releases, current_week)
 
   last = @releases.last() else return
   needed = last.demand.find_last_where(parts => parts > 0) else return
   is_reached = fresh.goes_beyond or fresh.by_week[needed..].any(listed => listed is not none)
-  if needed > now and not is_reached { fail Refusal.demand_stops_early(@terms.first_day(needed)) }
+  if needed > current_week and not is_reached {
+    fail Refusal.demand_stops_early(@terms.first_day(needed))
+  }
 }
 
 // A receipt from before both the agreement and its first release belongs to some other order.
@@ -429,71 +435,78 @@ fn Book.earliest_delivery(self, dates: Dates) -> time.Date {
 }
 
 // Reruns within a week share one baseline, so that their changes can't compound.
-fn Book.baseline(self, now: Week) -> Size {
-  claim if (@releases.last()?.week else now) <= now { result == opening(@releases, now) }
+fn Book.baseline(self, current_week: Week) -> Size {
+  claim if (@releases.last()?.week else current_week) <= current_week {
+    result == opening(@releases, current_week)
+  }
 
   prove every at in 0..@releases.size {
     every earlier in 0..=at { @releases[earlier].week <= @releases[at].week }
   }
 
   last = @releases.last() else return 0
-  if last.week == now { last.baseline } else { @releases.size - 1 }
+  if last.week == current_week { last.baseline } else { @releases.size - 1 }
 }
 
 // A shutdown isn't the supplier's consent, so its weeks only fall as far as any other week could.
-fn Book.allowances(self, now: Week, shutdown_weeks: [Week]) -> List<Allowance> {
-  proved require (@releases.last()?.week else now) <= now
+fn Book.allowances(self, current_week: Week, shutdown_weeks: [Week]) -> List<Allowance> {
+  proved require (@releases.last()?.week else current_week) <= current_week
   claim result.size == @terms.weeks
   claim every schedule: List<Packs> {
-    is_allowed(schedule, result) == is_candidate(@terms, @releases, now, shutdown_weeks, schedule)
+    is_allowed(schedule, result)
+      == is_candidate(@terms, @releases, current_week, shutdown_weeks, schedule)
   }
 
   List.filled_by(@terms.weeks, week => {
-    allowance = @allowance(week, now)
+    allowance = @allowance(week, current_week)
     if shutdown_weeks.has(week) { Allowance.exactly(allowance.least) } else { allowance }
   })
 }
 
-fn Book.allowance(self, week: Week, now: Week) -> Allowance {
+fn Book.allowance(self, week: Week, current_week: Week) -> Allowance {
   require @terms.has_week(week)
-  proved require (@releases.last()?.week else now) <= now
+  proved require (@releases.last()?.week else current_week) <= current_week
   claim every packs: Packs {
-    (result.least <= packs <= result.most) == permits(@terms, @releases, now, week, packs)
+    (result.least <= packs <= result.most) == permits(@terms, @releases, current_week, week, packs)
   }
 
   // Nothing has been promised before the first release.
   last = @releases.last()
-    else return if week < now { Allowance.exactly(0) } else { Allowance.unlimited() }
+    else return if week < current_week { Allowance.exactly(0) } else { Allowance.unlimited() }
 
-  match @terms.zone(week, now) {
+  match @terms.zone(week, current_week) {
     :past | :frozen => Allowance.exactly(last.packs[week])
-    :flexible if @was_just_agreed(week, now) => Allowance.exactly(last.packs[week])
-    :flexible => Allowance.around(@releases[@baseline(now)].packs[week], @terms.percent)
+    :flexible if @was_just_agreed(week, current_week) => Allowance.exactly(last.packs[week])
+    :flexible => Allowance.around(@releases[@baseline(current_week)].packs[week], @terms.percent)
     :forecast => Allowance.unlimited()
   }
 }
 
 // An agreed quantity holds for the rest of the current week, and is then the next baseline.
-fn Book.was_just_agreed(self, week: Week, now: Week) -> Bool {
-  @releases.any(release => release.week == now and release.agreement?.week == week)
+fn Book.was_just_agreed(self, week: Week, current_week: Week) -> Bool {
+  @releases.any(release => release.week == current_week and release.agreement?.week == week)
 }
 
 // A week that has begun keeps its demand if it isn't listed, since its parts may have been used.
-fn Book.updated_demand(self, fresh: [Quantity?], now: Week) -> List<Quantity> {
+fn Book.updated_demand(self, fresh: [Quantity?], current_week: Week) -> List<Quantity> {
   require fresh.size == @terms.weeks
 
   List.filled_by(@terms.weeks, week => {
     fresh[week]
-      else if week <= now and @releases.last() is some(last) { last.demand[week] } else { 0 }
+      else if week <= current_week and @releases.last() is some(last) {
+        last.demand[week]
+      } else {
+        0
+      }
   })
 }
 
 // Returns the new count, or else the last one. Its receipts are added up afresh, for any late
 // notes.
-fn Book.count_in_force(self, counted: Quantity?, now: Week, updated: Ledger) -> Count? {
+fn Book.count_in_force(self, counted: Quantity?, current_week: Week, updated: Ledger) -> Count? {
   (week, parts) = if counted is some(on_hand) {
-    if not @terms.has_week(now) { fail Refusal.count_outside_agreement }
-    (WeekCount(now), on_hand)
+    if not @terms.has_week(current_week) { fail Refusal.count_outside_agreement }
+    (WeekCount(current_week), on_hand)
   } else {
     kept = try @releases.last()?.count
     (kept.week, kept.parts)

@@ -86,8 +86,8 @@ test "demand has to reach the latest week that the last release needs" {
   book.agree(in_week(0), day_in(1), 0, "mail")
   five_weeks = Demand { by_week: [100, 100, 100, 100, 100, none, none, none] }
   one_week = Demand { by_week: [100, none, none, none, none, none, none, none] }
-  for (dates, short) in [(in_week(0), one_week), (in_week(4, 6), five_weeks)] {
-    expect book.issue(dates, short) fails :demand_stops_early(time.Date {
+  for (dates, cut_off) in [(in_week(0), one_week), (in_week(4, 6), five_weeks)] {
+    expect book.issue(dates, cut_off) fails :demand_stops_early(time.Date {
       year: 2026,
       month: 2,
       day: 9,
@@ -99,11 +99,11 @@ test "demand has to reach the latest week that the last release needs" {
 
 test "any other refusal comes before that of demand which stops early" {
   var book = sample_book()
-  short = Demand { by_week: [100, none, none, none, none, none, none, none] }
-  expect book.issue(in_week(-1), short) fails :before_last_release(_)
-  expect book.issue(in_week(1), short) fails :stale_demand
-  expect book.issue(in_week(0), short, [receipt("A", "2026-01-05", -1)]) fails :negative_total
-  expect book.issue(in_week(0), short, given: shutdown_in([8])) fails :shutdown_outside_agreement
+  cut_off = Demand { by_week: [100, none, none, none, none, none, none, none] }
+  expect book.issue(in_week(-1), cut_off) fails :before_last_release(_)
+  expect book.issue(in_week(1), cut_off) fails :stale_demand
+  expect book.issue(in_week(0), cut_off, [receipt("A", "2026-01-05", -1)]) fails :negative_total
+  expect book.issue(in_week(0), cut_off, given: shutdown_in([8])) fails :shutdown_outside_agreement
 }
 
 test "a release can't be dated before the last one" {
@@ -158,7 +158,7 @@ test "an agreement between two runs doesn't renew the other weeks' allowances" {
 }
 
 test "an agreement authorizes the firm weeks, and its own if that's within the material weeks" {
-  (now, agreed, authorized_weeks) = each(
+  (current_week, agreed, authorized_weeks) = each(
     (0, 0, 3),  // As before.
     (1, 3, 4),  // The last of the material weeks.
     (1, 4, 3),  // The first beyond them.
@@ -169,7 +169,7 @@ test "an agreement authorizes the firm weeks, and its own if that's within the m
   )
   var book = Book.new(Terms { ..sample_terms(), material_weeks: 3 })
   book.issue(in_week(0), steady(100))
-  book.agree(in_week(now), day_in(agreed), 300, "mail")
+  book.agree(in_week(current_week), day_in(agreed), 300, "mail")
   expect book.releases[0].authorized_weeks == 3
   expect book.releases[1].authorized_weeks == authorized_weeks
 }

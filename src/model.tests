@@ -111,15 +111,19 @@ fn Model.accepts_receipts(self, day: Int, receipts: [Receipt]) -> Bool {
     and (@receipts + fresh).sum(receipt => receipt.quantity) >= 0
 }
 
-fn Model.zone(self, week: Int, now: Int) -> Text {
-  if week < now { return "past" }
-  if week < now + @terms.frozen_weeks { return "frozen" }
-  if week < now + @terms.frozen_weeks + @terms.flexible_weeks { "flexible" } else { "forecast" }
+fn Model.zone(self, week: Int, current_week: Int) -> Text {
+  if week < current_week { return "past" }
+  if week < current_week + @terms.frozen_weeks { return "frozen" }
+  if week < current_week + @terms.frozen_weeks + @terms.flexible_weeks {
+    "flexible"
+  } else {
+    "forecast"
+  }
 }
 
 // The index of the release that stood when the week began, or else of the first.
-fn Model.opening(self, now: Int) -> Int {
-  @issued.find_last_where(release => release.week() < now) else 0
+fn Model.opening(self, current_week: Int) -> Int {
+  @issued.find_last_where(release => release.week() < current_week) else 0
 }
 
 // A shutdown week has nothing, or else the least that earlier commitments allow.
@@ -136,22 +140,23 @@ fn Model.shutdown(self, given: Adjustments) -> List<Bool> {
   )
 }
 
-fn Model.permits(self, now: Int, week: Int, packs: Int) -> Bool {
+fn Model.permits(self, current_week: Int, week: Int, packs: Int) -> Bool {
   if packs < 0 { return false }
-  standing = @issued.last() else return week >= now or packs == 0
-  is_agreed = @issued.any(release => release.week() == now and release.agreed_week == week)
-  ahead = week - now
+  standing = @issued.last() else return week >= current_week or packs == 0
+  is_agreed = @issued.any(release => release.week() == current_week and release.agreed_week == week)
+  ahead = week - current_week
   if ahead < @terms.frozen_weeks or is_agreed { return packs == standing.packs[week] }
   if ahead >= @terms.frozen_weeks + @terms.flexible_weeks { return true }
-  was = @issued[@opening(now)].packs[week]
+  was = @issued[@opening(current_week)].packs[week]
   was * (100 - @terms.percent) <= packs * 100 <= was * (100 + @terms.percent)
 }
 
 // Starts from the most that's permitted, and takes packs away, earliest first, while no week gets
 // further below its target.
 fn Model.planned(self, day: Int, listed: [Quantity?], given: Adjustments) -> Issued {
-  now = day.floor_div(7)
-  counted = given.count.map(parts => Counted { week: now, parts }) else @issued.last()?.counted
+  current_week = day.floor_div(7)
+  counted =
+    given.count.map(parts => Counted { week: current_week, parts }) else @issued.last()?.counted
   uncounted = @receipts.filter(
     receipt => not (counted is some(count) and receipt.date < date_of(7 * count.week))
   )
@@ -164,7 +169,7 @@ fn Model.planned(self, day: Int, listed: [Quantity?], given: Adjustments) -> Iss
     is_shut: @shutdown(given),
     counted,
     received_since: uncounted.sum(receipt => receipt.quantity),
-    horizon: now + @terms.material_weeks,
+    horizon: current_week + @terms.material_weeks,
     agreed_week: none,
   }
 
@@ -173,7 +178,10 @@ fn Model.planned(self, day: Int, listed: [Quantity?], given: Adjustments) -> Iss
   for week in 0..weeks {
     if 7 * week <= day and @issued.last() is some(last) { next.demand[week] = last.demand[week] }
     if listed[week] is some(parts) { next.demand[week] = parts }
-    for packs in 0..=max(enough, 2 * (@issued.get(@opening(now))?.packs.get(week) else 0)) {
+    for packs in 0..=max(
+      enough,
+      2 * (@issued.get(@opening(current_week))?.packs.get(week) else 0),
+    ) {
       if @can_give(next, week, packs) { next.packs[week] = packs }
     }
   }
@@ -255,8 +263,8 @@ pub fn plain_lines(text: Str) -> List<Text> {
 // The report on the release at this index, as `plain_lines` would leave it.
 pub fn Model.report(self, at: Int) -> List<Text> {
   release = @issued[at]
-  now = release.week()
-  due = @parts_before(release, now)
+  current_week = release.week()
+  due = @parts_before(release, current_week)
   balance = match (due - release.received).sign() {
     1 => "Backlog: {due - release.received}."
     0 => "No backlog or surplus."
@@ -266,10 +274,10 @@ pub fn Model.report(self, at: Int) -> List<Text> {
   var lines: List<Text> = ["Release {at + 1} of {date_of(release.day)}: BR-7 from Acme"]
   if release.agreed_week is some(week) {
     lines.push("Agreed for the week of {date_of(7 * week)}: mail")
-  } else if now >= weeks {
+  } else if current_week >= weeks {
     lines.push("The agreement ended on {date_of(7 * weeks - 1)}.")
   } else if at > 0 {
-    opening = @opening(now) + 1
+    opening = @opening(current_week) + 1
     lines.push("Flexible weeks are within {@terms.percent}% of release {opening} unless agreed.")
   }
 
@@ -288,10 +296,10 @@ pub fn Model.report(self, at: Int) -> List<Text> {
 pub fn Model.output(self, request: Request) -> List<Text> {
   at = @issued.size - 1
   var lines = @report(at)
-  for week, was in @earlier_demand {
-    now = @issued[at].demand[week]
-    if 7 * week < @issued[at].day and now < was {
-      what = "demand in the week of {date_of(7 * week)} from {was} to {now}"
+  for week, from in @earlier_demand {
+    to = @issued[at].demand[week]
+    if 7 * week < @issued[at].day and to < from {
+      what = "demand in the week of {date_of(7 * week)} from {from} to {to}"
       lines.push("Lowered: {what}. Check that the file lists the whole week")
     }
   }

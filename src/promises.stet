@@ -9,39 +9,54 @@ import ./supply { is_never_further_below, is_never_shorter, never_brings_more }
 import ./terms { Packs, Quantity, Terms, Week }
 
 // The index of the release that stood when the week began, or else of the first.
-pub spec fn opening(releases: [Release], now: Int) -> Int {
-  releases.find_last_where(release => release.week < now) else 0
+pub spec fn opening(releases: [Release], current_week: Int) -> Int {
+  releases.find_last_where(release => release.week < current_week) else 0
 }
 
-// Whether a schedule that's issued in week `now`, after these releases, may give a week these
+// Whether a schedule that's issued in the current week, after these releases, may give a week these
 // packs.
-pub spec fn permits(terms: Terms, releases: [Release], now: Int, week: Int, packs: Int) -> Bool {
-  last = releases.last() else return week >= now or packs == 0
-  if week >= now + terms.frozen_weeks + terms.flexible_weeks { return true }
+pub spec fn permits(
+  terms: Terms,
+  releases: [Release],
+  current_week: Int,
+  week: Int,
+  packs: Int,
+) -> Bool {
+  last = releases.last() else return week >= current_week or packs == 0
+  if week >= current_week + terms.frozen_weeks + terms.flexible_weeks { return true }
 
-  is_agreed = any release in releases { release.week == now and release.agreement?.week == week }
-  if week < now + terms.frozen_weeks or is_agreed { return last.packs.get(week) == packs }
+  is_agreed = any release in releases {
+    release.week == current_week and release.agreement?.week == week
+  }
 
-  releases[opening(releases, now)].packs.get(week) is some(was)
+  if week < current_week + terms.frozen_weeks or is_agreed { return last.packs.get(week) == packs }
+
+  releases[opening(releases, current_week)].packs.get(week) is some(was)
     and (packs - was).abs() * 100 <= was * terms.percent
 }
 
-pub spec fn is_permitted(terms: Terms, releases: [Release], now: Int, schedule: [Packs]) -> Bool {
-  schedule.size == terms.weeks
-    and every week in 0..schedule.size { permits(terms, releases, now, week, schedule[week]) }
+pub spec fn is_permitted(
+  terms: Terms,
+  releases: [Release],
+  current_week: Int,
+  schedule: [Packs],
+) -> Bool {
+  schedule.size == terms.weeks and every week in 0..schedule.size {
+    permits(terms, releases, current_week, week, schedule[week])
+  }
 }
 
 // The agreement permits the schedule, and wouldn't permit any less in a shutdown week.
 pub spec fn is_candidate(
   terms: Terms,
   releases: [Release],
-  now: Int,
+  current_week: Int,
   shutdown_weeks: [Week],
   schedule: [Packs],
 ) -> Bool {
-  is_permitted(terms, releases, now, schedule) and every week in 0..terms.weeks {
+  is_permitted(terms, releases, current_week, schedule) and every week in 0..terms.weeks {
     if shutdown_weeks.has(week) {
-      every fewer in 0..schedule[week] { not permits(terms, releases, now, week, fewer) }
+      every fewer in 0..schedule[week] { not permits(terms, releases, current_week, week, fewer) }
     }
   }
 }
@@ -79,10 +94,12 @@ pub spec fn reaches(fresh: Demand, week: Int) -> Bool {
   fresh.goes_beyond or any later, listed in fresh.by_week { later >= week and listed is not none }
 }
 
-// The last release has demand in a week after `now`, which the fresh demand doesn't reach.
-pub spec fn stops_early(fresh: Demand, releases: [Release], now: Int) -> Bool {
-  releases.last() is some(last)
-    and any week, parts in last.demand { week > now and parts > 0 and not reaches(fresh, week) }
+// The last release has demand in a week after the current one, which the fresh demand doesn't
+// reach.
+pub spec fn stops_early(fresh: Demand, releases: [Release], current_week: Int) -> Bool {
+  releases.last() is some(last) and any week, parts in last.demand {
+    week > current_week and parts > 0 and not reaches(fresh, week)
+  }
 }
 
 // The release has the given count, as of its own week. Without one, the last count stays in force.
@@ -129,8 +146,8 @@ pub spec fn received_before(terms: Terms, ledger: Ledger, week: Int) -> Int {
 
 // The supplier may buy material for every week that's past or frozen on the release's date.
 pub spec fn authorizes_firm_weeks(terms: Terms, release: Release) -> Bool {
-  days_in = release.dates.effective.day_number() - terms.start.day_number()
+  days_since_start = release.dates.effective.day_number() - terms.start.day_number()
   every week in 0..terms.weeks {
-    if 7 * week + 6 < days_in + 7 * terms.frozen_weeks { week < release.authorized_weeks }
+    if 7 * week + 6 < days_since_start + 7 * terms.frozen_weeks { week < release.authorized_weeks }
   }
 }

@@ -58,11 +58,13 @@ pub fn describe_inputs(
   require not book.releases.is_empty()
 
   release = book.releases[book.releases.size - 1]
-  now = release.week
+  current_week = release.week
   var lines = if standing is some(before) { lowered_lines(book.terms, before, release) } else { "" }
-  if book.terms.has_week(now) and demand.by_week[now] is none and release.demand[now] > 0 {
-    kept = parts(release.demand[now])
-    week = book.terms.first_day(now)
+  if book.terms.has_week(current_week)
+      and demand.by_week[current_week] is none
+      and release.demand[current_week] > 0 {
+    kept = parts(release.demand[current_week])
+    week = book.terms.first_day(current_week)
     lines.add("Kept: demand for {kept} in the week of {week}, which the file doesn't list\n")
   }
 
@@ -83,10 +85,11 @@ pub fn describe_inputs(
 fn lowered_lines(terms: Terms, before: Release, release: Release) -> Text {
   var lines = ""
   for week in 0..terms.weeks {
-    (day, was, now) = (terms.first_day(week), before.demand[week], release.demand[week])
-    if day < release.dates.effective and now < was {
+    day = terms.first_day(week)
+    (from, to) = (before.demand[week], release.demand[week])
+    if day < release.dates.effective and to < from {
       lines.add(
-        "Lowered: demand in the week of {day}, from {was.with_commas()} to {now.with_commas()}. Check that the file lists the whole week\n"
+        "Lowered: demand in the week of {day}, from {from.with_commas()} to {to.with_commas()}. Check that the file lists the whole week\n"
       )
     }
   }
@@ -131,9 +134,9 @@ fn remarks(terms: Terms, release: Release, previous: read Release?) -> Text {
 
   if release.agreement is some(agreement) and previous is some(before) {
     week = agreement.week
-    was = (before.packs[week] * terms.pack_size).with_commas()
-    now = (release.packs[week] * terms.pack_size).with_commas()
-    said.push("week of {terms.first_day(week)} agreed from {was} to {now} ({agreement.reference})")
+    from = (before.packs[week] * terms.pack_size).with_commas()
+    to = (release.packs[week] * terms.pack_size).with_commas()
+    said.push("week of {terms.first_day(week)} agreed from {from} to {to} ({agreement.reference})")
   }
 
   if release.dates.entered != release.dates.effective {

@@ -112,7 +112,7 @@ test "once the agreement has ended, the count and the safety stock follow the ba
 }
 
 test "the shutdown weeks come last, in order, from the release's own on" {
-  (now, line) = each(
+  (current_week, line) = each(
     (-1, "Shutdown weeks: 2026-01-05, 2026-01-26, 2026-02-16.\n"),
     (
       3,
@@ -128,7 +128,7 @@ test "the shutdown weeks come last, in order, from the release's own on" {
     safety_stock: 5,
   })
 
-  book.issue(in_week(now, 6), steady(100))
+  book.issue(in_week(current_week, 6), steady(100))
   expect describe_last(book).contains("\nSafety stock: 5.\n{line}\nMaterial")
 }
 

@@ -63,8 +63,8 @@ pub fn Terms.last_day(self) -> time.Date {
 pub fn Terms.weeks_before(self, week: Int) -> WeekCount { week.clamp(0, @weeks) }
 
 // The frozen weeks begin with the current one.
-pub fn Terms.zone(self, week: Week, now: Week) -> Zone {
-  ahead = week - now
+pub fn Terms.zone(self, week: Week, current_week: Week) -> Zone {
+  ahead = week - current_week
   if ahead < 0 {
     :past
   } else if ahead < @frozen_weeks {

@@ -14,7 +14,7 @@ test "a week is seven days from the start's weekday" {
 test "the zones roll forward with the current week" {
   terms = sample_terms()
   zones: List<Zone> = [:past, :frozen, :frozen, :flexible, :flexible, :flexible, :forecast]
-  for week in 0..7 { expect terms.zone(week, now: 1) == zones[week] }
+  for week in 0..7 { expect terms.zone(week, current_week: 1) == zones[week] }
 }
 
 test "every week of any agreement has dates" (terms: Terms) {

@@ -60,8 +60,8 @@ if "$PROGRAM" issue closed --demand mixed --date 2025-01-01 2> err; then exit 1;
 grep -qF 'the column called item seems to list several parts' err
 
 # Nearly as many, which stop a week early.
-grep -v '^2025-12-31' demand > short
-if "$PROGRAM" issue closed --demand short --date 2025-01-01 2> err; then exit 1; fi
+grep -v '^2025-12-31' demand > cut_off
+if "$PROGRAM" issue closed --demand cut_off --date 2025-01-01 2> err; then exit 1; fi
 grep -qF 'the demand stops before the week of 2025-12-31' err
 
 # A year's backlog falls in a closed week, as every week's demand is lowered.

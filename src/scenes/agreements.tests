@@ -23,26 +23,26 @@ test "agree can cancel a backlog" with scenarios {
 
 test "a week that's agreed and frozen has its material authorized" with scenarios {
   in_second_week(() => {
-    _ = output_of(new_book.replace("new book", "new short") + " --material-weeks 2")
-    _ = output_of("issue short --demand steady --date 2026-01-05")
+    _ = output_of(new_book.replace("new book", "new narrow") + " --material-weeks 2")
+    _ = output_of("issue narrow --demand steady --date 2026-01-05")
     agreed =
-      output_of("agree short --week 2026-01-19 --quantity 300 --reference mail --date 2026-01-12")
+      output_of("agree narrow --week 2026-01-19 --quantity 300 --reference mail --date 2026-01-12")
     expect agreed.contains("Most ever authorized: 500 parts, in release 2 of 2026-01-12")
-    expect output_of("show short --csv").contains("2026-01-19,frozen,30,300,500,300,yes\n")
+    expect output_of("show narrow --csv").contains("2026-01-19,frozen,30,300,500,300,yes\n")
   })
 }
 
 test "a saved agreement that authorized less keeps its figures, and can be agreed again"
     with scenarios {
   in_second_week(() => {
-    agree = "agree short --week 2026-01-19 --quantity 300 --reference mail"
-    _ = output_of(new_book.replace("new book", "new short") + " --material-weeks 2")
-    _ = output_of("issue short --demand steady --date 2026-01-05")
+    agree = "agree narrow --week 2026-01-19 --quantity 300 --reference mail"
+    _ = output_of(new_book.replace("new book", "new narrow") + " --material-weeks 2")
+    _ = output_of("issue narrow --demand steady --date 2026-01-05")
     _ = output_of(agree)
-    saved = read_file("short") else panic("the book was saved")
-    write_file("short", saved.replace(`"authorized_weeks": 3`, `"authorized_weeks": 2`))
+    saved = read_file("narrow") else panic("the book was saved")
+    write_file("narrow", saved.replace(`"authorized_weeks": 3`, `"authorized_weeks": 2`))
     expect output_of(agree).contains("Most ever authorized: 500 parts, in release 3")
-    expect output_of("show short --release 2").contains("Most ever authorized: 200 parts")
+    expect output_of("show narrow --release 2").contains("Most ever authorized: 200 parts")
   })
 }
 

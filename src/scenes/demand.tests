@@ -17,14 +17,14 @@ test "an old demand file is refused, and not even its receipts are saved" with s
 test "a demand file that stops early is refused, and not even its receipts are saved"
     with scenarios {
   in_second_week(() => {
-    issue = "issue book --demand short --receipts receipts"
+    issue = "issue book --demand cut_off --receipts receipts"
     three_weeks = "date,quantity\n2026-01-05,100\n2026-01-12,100\n2026-01-19,100\n"
-    write_file("short", three_weeks)
+    write_file("cut_off", three_weeks)
     expect run_after_dry_run(issue) == refused(
       "the demand stops before the week of 2026-02-23. If nothing is needed then, give that week a row with 0"
     )
 
-    write_file("short", "{three_weeks}{each("2026-02-23", "2026-03-02", "9999-12-31")},0\n")
+    write_file("cut_off", "{three_weeks}{each("2026-02-23", "2026-03-02", "9999-12-31")},0\n")
     expect output_after_dry_run(issue).contains("2026-02-23  forecast       0         0    -100")
   })
 }
