@@ -5,10 +5,7 @@ import time
 import ./inputs { Demand }
 import ./ledger { Ledger, Receipt }
 import ./planner { Allowance, is_allowed }
-import ./promises {
-  authorizes_firm_weeks, has_count, has_demand, has_shutdown, is_best, is_candidate, is_during,
-  is_permitted, opening, permits, reaches, stops_early,
-}
+import ./promises
 import ./supply { Count, Outlook }
 import ./terms { Name, NetReceived, Packs, Quantity, Received, Terms, Week, WeekCount }
 
@@ -152,113 +149,35 @@ pub fn Book.issue(
   given: Adjustments = Adjustments {},
 ) {
   require fresh.by_week.size == @terms.weeks
-  claim @terms == old @terms and @releases.starts_with(old @releases)
+  spec earlier = old @releases
+  claim succeeds == (old self).may_issue(dates, fresh, receipts, given)
   claim if fails { identical(self, old self) }
-  claim @releases.size <= (old @releases).size + 1
-  claim every release in @releases[(old @releases).size..] { release.agreement is none }
-  claim every release in @releases[(old @releases).size..] {
-    authorizes_firm_weeks(@terms, release)
-  }
+  claim @extends(old self) and @releases.size <= earlier.size + 1
 
+  // The rules for the release that then stands, whether it's new or the run only repeated it.
   claim if succeeds {
-    every receipt in receipts {
-      @ledger.deliveries.get(receipt.note)?.quantity == receipt.quantity
-    }
+    @releases.last() is some(release)
+      and release.dates.effective == dates.effective
+      and release.agreement is none
+      and promises.has_receipts(release, old @ledger, @ledger, receipts)
+      and promises.has_demand(release, earlier, fresh.by_week)
+      and promises.has_count(release, earlier, given.count)
+      and promises.count_includes_earlier_receipts(@terms, release, @ledger)
+      and promises.has_safety_stock(release, earlier, given.safety_stock)
+      and promises.has_shutdown(@terms, release, earlier, given.shutdown_days)
+      and promises.authorizes_material_weeks(@terms, release)
+      and promises.is_best(@terms, earlier, release)
   }
 
-  claim every note, delivery in (old @ledger).deliveries {
-    @ledger.deliveries.get(note) == delivery
-  }
-
-  spec entry_week = (old @terms).week_of(dates.entered)
-  spec has_stood = (old @releases).first() is some(first)
-    and (old @terms).week_of(first.dates.entered) < entry_week
-
-  // It's only refused for its date, its receipts, demand that lists no week from its own on, a
-  // count or a shutdown outside the agreement, or demand that stops before a later week's need.
-  spec current_week = (old @terms).week_of(dates.effective)
-  claim succeeds
-    == ((old self).is_in_order(dates)
-      and not (has_stood and current_week < entry_week)
-      and (current_week >= @terms.weeks - 1
-        or any week, listed in fresh.by_week { week >= current_week and listed is not none })
-      and (old @ledger).accepts(receipts, (old self).earliest_delivery(dates), dates.effective)
-      and (old @ledger).total_with(receipts) >= 0
-      and (given.count is none or 0 <= current_week < @terms.weeks)
-      and if given.shutdown_days is some(days) {
-        every day in days { is_during(@terms, day) }
-      }
-      and not stops_early(fresh, old @releases, current_week))
-
-  // The release that stands has this date, these receipts, this demand and this safety stock, and
-  // the best schedule.
+  // The harms that it never does. These follow from the claims above, but those restate the rules.
+  // So these stay, to fail if a change to a rule would let one of the harms back in.
   claim if succeeds {
-    @releases.last() is some(last)
-      and last.dates.effective == dates.effective
-      and last.agreement is none
-      and last.received == (old @ledger).total_with(receipts)
-      and has_demand(last, old @releases, fresh.by_week)
-      and last.safety_stock == (given.safety_stock else (old @releases).last()?.safety_stock else 0)
-      and is_best(@terms, old @releases, last)
-  }
-
-  // The count in force includes just the receipts dated before its week, whenever they were
-  // entered.
-  claim if succeeds {
-    @releases.last() is some(last)
-      and has_count(last, old @releases, given.count)
-      and if last.count is some(count) {
-        count.received_before == promises.received_before(@terms, @ledger, count.week)
-      }
-  }
-
-  claim if succeeds {
-    @releases.last() is some(last)
-      and has_shutdown(@terms, last, old @releases, given.shutdown_days)
-  }
-
-  // Nothing is called off from a closed supplier, unless an earlier release binds that week.
-  spec first_forecast = current_week + (old @terms).frozen_weeks + (old @terms).flexible_weeks
-  claim if succeeds {
-    @releases.last() is some(last) and every week, packs in last.packs {
-      if last.shutdown_weeks.has(week) and packs > 0 {
-        week < first_forecast and not (old @releases).is_empty()
-      }
-    }
-  }
-
-  // Once a schedule has stood into a later week, no date gets around what's permitted today.
-  claim if succeeds and has_stood and dates.effective.day_number() <= dates.entered.day_number() {
-    @releases.last() is some(last) and is_permitted(@terms, old @releases, entry_week, last.packs)
-  }
-
-  // The demand of a week whose first day has come changes only if that week is listed.
-  spec days_since_start = dates.effective.day_number() - (old @terms).start.day_number()
-  claim if (old @releases).last() is some(before) and @releases.last() is some(last) {
-    every week, listed in fresh.by_week {
-      if 7 * week <= days_since_start and listed is none {
-        last.demand[week] == before.demand[week]
-      }
-    }
-  }
-
-  // A week only loses demand if the file gets as far as that week.
-  claim if (old @releases).last() is some(before) and @releases.last() is some(last) {
-    every week in 0..@terms.weeks {
-      if last.demand[week] < before.demand[week] { reaches(fresh, week) }
-    }
-  }
-
-  // While a week is still to come, nothing is planned from a list of only weeks that are over.
-  claim if succeeds and days_since_start < 7 * (@terms.weeks - 1) {
-    any week, listed in fresh.by_week { listed is not none and days_since_start < 7 * week + 7 }
-  }
-
-  // It authorizes material for the weeks before the horizon, and for no others.
-  spec horizon = current_week + (old @terms).material_weeks
-  claim if succeeds {
-    @releases.last() is some(last)
-      and every week in 0..@terms.weeks { (week < last.authorized_weeks) == (week < horizon) }
+    @releases.last() is some(release)
+      and promises.keeps_unlisted_demand(@terms, release, earlier, fresh)
+      and promises.only_lowers_demand_it_reaches(@terms, release, earlier, fresh)
+      and promises.gains_nothing_by_backdating(@terms, release, earlier, dates)
+      and promises.spares_closed_supplier(@terms, release, earlier)
+      and promises.authorizes_firm_weeks(@terms, release)
   }
 
   current_week = @terms.week_of(dates.effective)
@@ -304,7 +223,7 @@ pub fn Book.agree(edit self, dates: Dates, day: time.Date, quantity: Quantity, r
   claim if fails { identical(self, old self) }
   claim identical(@ledger, old @ledger) and @releases.size <= (old @releases).size + 1
   claim every release in @releases[(old @releases).size..] {
-    authorizes_firm_weeks(@terms, release)
+    promises.authorizes_firm_weeks(@terms, release)
   }
 
   // Any whole packs can be agreed, for any week of the agreement that's more than a forecast.
@@ -374,6 +293,30 @@ pub fn Book.agree(edit self, dates: Dates, day: time.Date, quantity: Quantity, r
   if not @would_repeat(next) { @releases.push(next) }
 }
 
+// A schedule is only refused for its date, demand that lists no week from its own on, its receipts,
+// a count or a shutdown outside the agreement, or demand that stops before a later week's need.
+spec fn Book.may_issue(
+  self,
+  dates: Dates,
+  fresh: Demand,
+  receipts: [Receipt],
+  given: Adjustments,
+) -> Bool {
+  current_week = @terms.week_of(dates.effective)
+  entry_week = @terms.week_of(dates.entered)
+  @is_in_order(dates)
+    and not (promises.has_stood(@terms, @releases, entry_week) and current_week < entry_week)
+    and (current_week >= @terms.weeks - 1
+      or any week, listed in fresh.by_week { week >= current_week and listed is not none })
+    and @ledger.accepts(receipts, @earliest_delivery(dates), dates.effective)
+    and @ledger.total_with(receipts) >= 0
+    and (given.count is none or 0 <= current_week < @terms.weeks)
+    and if given.shutdown_days is some(days) {
+      every day in days { promises.is_during(@terms, day) }
+    }
+    and not promises.stops_early(fresh, @releases, current_week)
+}
+
 spec fn Book.is_in_order(self, dates: Dates) -> Bool {
   last = @releases.last() else return true
   last.dates.effective.day_number() <= dates.effective.day_number()
@@ -418,7 +361,7 @@ fn Book.refuse_stale_demand(self, fresh: [Quantity?], current_week: Week) {
 // then turned flexible would be stuck at zero.
 fn Book.refuse_demand_that_stops_early(self, fresh: Demand, current_week: Week) {
   require fresh.by_week.size == @terms.weeks
-  claim fails == stops_early(fresh, @releases, current_week)
+  claim fails == promises.stops_early(fresh, @releases, current_week)
 
   last = @releases.last() else return
   needed = last.demand.find_last_where(parts => parts > 0) else return
@@ -437,7 +380,7 @@ fn Book.earliest_delivery(self, dates: Dates) -> time.Date {
 // Reruns within a week share one baseline, so that their changes can't compound.
 fn Book.baseline(self, current_week: Week) -> Size {
   claim if (@releases.last()?.week else current_week) <= current_week {
-    result == opening(@releases, current_week)
+    result == promises.opening(@releases, current_week)
   }
 
   prove every at in 0..@releases.size {
@@ -454,7 +397,7 @@ fn Book.allowances(self, current_week: Week, shutdown_weeks: [Week]) -> List<All
   claim result.size == @terms.weeks
   claim every schedule: List<Packs> {
     is_allowed(schedule, result)
-      == is_candidate(@terms, @releases, current_week, shutdown_weeks, schedule)
+      == promises.is_candidate(@terms, @releases, current_week, shutdown_weeks, schedule)
   }
 
   List.filled_by(@terms.weeks, week => {
@@ -467,7 +410,8 @@ fn Book.allowance(self, week: Week, current_week: Week) -> Allowance {
   require @terms.has_week(week)
   proved require (@releases.last()?.week else current_week) <= current_week
   claim every packs: Packs {
-    (result.least <= packs <= result.most) == permits(@terms, @releases, current_week, week, packs)
+    (result.least <= packs <= result.most)
+      == promises.permits(@terms, @releases, current_week, week, packs)
   }
 
   // Nothing has been promised before the first release.

@@ -2,9 +2,9 @@
 // planner's code and doesn't trust a release's stored baseline, so that a slip can't hide in both.
 
 import time
-import ./book { Release }
+import ./book { Dates, Release }
 import ./inputs { Demand }
-import ./ledger { Ledger }
+import ./ledger { Ledger, Receipt }
 import ./supply { is_never_further_below, is_never_shorter, never_brings_more }
 import ./terms { Packs, Quantity, Terms, Week }
 
@@ -63,25 +63,37 @@ pub spec fn is_candidate(
 
 // The release's schedule is a candidate. No other is less short, or less far below target, in any
 // week. None has the supplier bring less by any week without being further below target somewhere.
-pub spec fn is_best(terms: Terms, releases: [Release], next: Release) -> Bool {
-  is_candidate(terms, releases, next.week, next.shutdown_weeks, next.packs)
+pub spec fn is_best(terms: Terms, earlier: [Release], release: Release) -> Bool {
+  is_candidate(terms, earlier, release.week, release.shutdown_weeks, release.packs)
     and every other: List<Packs> {
-      if is_candidate(terms, releases, next.week, next.shutdown_weeks, other) {
-        is_never_shorter(terms, next.packs, other, next.outlook())
-          and is_never_further_below(terms, next.packs, other, next.outlook())
-          and (never_brings_more(terms, next.packs, other, next.received)
-            or not is_never_further_below(terms, other, next.packs, next.outlook()))
+      if is_candidate(terms, earlier, release.week, release.shutdown_weeks, other) {
+        is_never_shorter(terms, release.packs, other, release.outlook())
+          and is_never_further_below(terms, release.packs, other, release.outlook())
+          and (never_brings_more(terms, release.packs, other, release.received)
+            or not is_never_further_below(terms, other, release.packs, release.outlook()))
       }
     }
 }
 
+// Each receipt is on record, and the release's total has grown by just those with new notes.
+pub spec fn has_receipts(
+  release: Release,
+  earlier: Ledger,
+  updated: Ledger,
+  receipts: [Receipt],
+) -> Bool {
+  release.received == earlier.total_with(receipts) and every receipt in receipts {
+    updated.deliveries.get(receipt.note)?.quantity == receipt.quantity
+  }
+}
+
 // The release has each week's listed demand. A past or current week that isn't listed keeps its
 // last figure, and any other needs nothing.
-pub spec fn has_demand(next: Release, releases: [Release], listed: [Quantity?]) -> Bool {
-  next.demand.size == listed.size and every week, parts in next.demand {
+pub spec fn has_demand(release: Release, earlier: [Release], listed: [Quantity?]) -> Bool {
+  release.demand.size == listed.size and every week, parts in release.demand {
     if listed[week] is some(given) {
       parts == given
-    } else if week <= next.week and releases.last() is some(last) {
+    } else if week <= release.week and earlier.last() is some(last) {
       last.demand.get(week) == parts
     } else {
       parts == 0
@@ -103,33 +115,58 @@ pub spec fn stops_early(fresh: Demand, releases: [Release], current_week: Int) -
 }
 
 // The release has the given count, as of its own week. Without one, the last count stays in force.
-pub spec fn has_count(next: Release, releases: [Release], given: Quantity?) -> Bool {
+pub spec fn has_count(release: Release, earlier: [Release], given: Quantity?) -> Bool {
   if given is some(parts) {
-    next.count is some(count) and count.parts == parts and count.week == next.week
-  } else if releases.last()?.count is some(kept) {
-    next.count is some(count) and count.parts == kept.parts and count.week == kept.week
+    release.count is some(count) and count.parts == parts and count.week == release.week
+  } else if earlier.last()?.count is some(kept) {
+    release.count is some(count) and count.parts == kept.parts and count.week == kept.week
   } else {
-    next.count is none
+    release.count is none
   }
+}
+
+// Any count includes just the deliveries that are dated before its week, whenever they were
+// entered.
+pub spec fn count_includes_earlier_receipts(
+  terms: Terms,
+  release: Release,
+  ledger: Ledger,
+) -> Bool {
+  count = release.count else return true
+  first_day = terms.start.day_number() + 7 * count.week
+  count.received_before
+    == ledger.deliveries.values()
+      .sum(each => if each.date.day_number() < first_day { each.quantity } else { 0 })
+}
+
+// The release has the given safety stock. Without one, the last stays in force.
+pub spec fn has_safety_stock(release: Release, earlier: [Release], given: Quantity?) -> Bool {
+  release.safety_stock == (given else earlier.last()?.safety_stock else 0)
 }
 
 // The release's shutdown weeks are just those that a given day falls in. Without a list, the last
 // ones stay in force.
 pub spec fn has_shutdown(
   terms: Terms,
-  next: Release,
-  releases: [Release],
+  release: Release,
+  earlier: [Release],
   given: List<time.Date>?,
 ) -> Bool {
   if given is some(days) {
     every week in 0..terms.weeks {
-      next.shutdown_weeks.has(week) == any day in days { terms.week_of(day) == week }
+      release.shutdown_weeks.has(week) == any day in days { terms.week_of(day) == week }
     }
-  } else if releases.last() is some(last) {
-    next.shutdown_weeks == last.shutdown_weeks
+  } else if earlier.last() is some(last) {
+    release.shutdown_weeks == last.shutdown_weeks
   } else {
-    next.shutdown_weeks.is_empty()
+    release.shutdown_weeks.is_empty()
   }
+}
+
+// The supplier may buy material up to the end of the material weeks, and for no later week.
+pub spec fn authorizes_material_weeks(terms: Terms, release: Release) -> Bool {
+  horizon = terms.week_of(release.dates.effective) + terms.material_weeks
+  every week in 0..terms.weeks { (week < release.authorized_weeks) == (week < horizon) }
 }
 
 // Whether the day is in one of the agreement's weeks.
@@ -137,11 +174,65 @@ pub spec fn is_during(terms: Terms, day: time.Date) -> Bool {
   0 <= day.day_number() - terms.start.day_number() < 7 * terms.weeks
 }
 
-// The parts of every delivery that's dated before this week's first day.
-pub spec fn received_before(terms: Terms, ledger: Ledger, week: Int) -> Int {
-  first_day = terms.start.day_number() + 7 * week
-  ledger.deliveries.values()
-    .sum(each => if each.date.day_number() < first_day { each.quantity } else { 0 })
+// Whether the book's first release was entered before this week.
+pub spec fn has_stood(terms: Terms, releases: [Release], week: Int) -> Bool {
+  releases.first() is some(first) and terms.week_of(first.dates.entered) < week
+}
+
+// The rest are about harms, in the words of whoever would suffer them.
+
+// The demand of a week whose first day has come changes only if that week is listed.
+pub spec fn keeps_unlisted_demand(
+  terms: Terms,
+  release: Release,
+  earlier: [Release],
+  fresh: Demand,
+) -> Bool {
+  previous = earlier.last() else return true
+  days_since_start = release.dates.effective.day_number() - terms.start.day_number()
+  every week, listed in fresh.by_week {
+    if 7 * week <= days_since_start and listed is none {
+      release.demand.get(week) is some(parts) and previous.demand.get(week) == parts
+    }
+  }
+}
+
+// A week only loses demand if the file gets as far as that week.
+pub spec fn only_lowers_demand_it_reaches(
+  terms: Terms,
+  release: Release,
+  earlier: [Release],
+  fresh: Demand,
+) -> Bool {
+  previous = earlier.last() else return true
+  release.demand.size == previous.demand.size == terms.weeks and every week in 0..terms.weeks {
+    if release.demand[week] < previous.demand[week] { reaches(fresh, week) }
+  }
+}
+
+// Once a schedule has stood into a later week, no earlier date gets around what's permitted in the
+// week when it's really entered.
+pub spec fn gains_nothing_by_backdating(
+  terms: Terms,
+  release: Release,
+  earlier: [Release],
+  dates: Dates,
+) -> Bool {
+  entry_week = terms.week_of(dates.entered)
+  if dates.effective.day_number() > dates.entered.day_number() { return true }
+  not has_stood(terms, earlier, entry_week)
+    or is_permitted(terms, earlier, entry_week, release.packs)
+}
+
+// Nothing is called off from a closed supplier, unless an earlier release binds that week.
+pub spec fn spares_closed_supplier(terms: Terms, release: Release, earlier: [Release]) -> Bool {
+  current_week = terms.week_of(release.dates.effective)
+  first_forecast = current_week + terms.frozen_weeks + terms.flexible_weeks
+  every week, packs in release.packs {
+    if release.shutdown_weeks.has(week) and packs > 0 {
+      week < first_forecast and not earlier.is_empty()
+    }
+  }
 }
 
 // The supplier may buy material for every week that's past or frozen on the release's date.
