@@ -6,12 +6,13 @@ import io
 import system
 import time
 import zone
-import ./book { Book, Dates }
+import ./book { Adjustments, Book, Dates, Release }
 import ./commands { Agree, Command, Issue, Show }
 import ./export
-import ./inputs
+import ./inputs { Demand, Receipts }
 import ./report
 import ./storage
+import ./terms { Terms }
 
 // A command that has read a book only saves one with the same terms, and all that was recorded.
 claim before storage.encode(saved) {
@@ -65,46 +66,70 @@ fn issue(path: Path, options: Issue) -> Text {
   }
 
   claim if succeeds and not options.dry_run {
-    any storage.update returned saved { result.starts_with(report.describe_last(saved.book)) }
+    any storage.update returned saved { result.starts_with(report.describe_last(saved)) }
   }
 
   // A book's terms never change, so the inputs can be read before it's locked.
-  var current = storage.load(path)
-  demand = inputs.read_demand(current.terms, io.read_text(options.demand.path())) catch e {
+  loaded = storage.load(path)
+  request = read_request(loaded.terms, options)
+  if options.dry_run {
+    preview(loaded, request)
+  } else {
+    issue_and_save(path, loaded.terms, request)
+  }
+}
+
+// All that one run of `issue` was given.
+data Request { dates: Dates, demand: Demand, receipts: Receipts, adjustments: Adjustments }
+
+fn read_request(terms: Terms, options: Issue) -> Request {
+  demand = inputs.read_demand(terms, io.read_text(options.demand.path())) catch e {
     fail error.other("can't use the demand: {e}")
   }
 
   receipts = if options.receipts is some(file) {
-    inputs.read_receipts(current.terms, io.read_text(file.path())) catch e {
+    inputs.read_receipts(terms, io.read_text(file.path())) catch e {
       fail error.other("can't use the receipts: {e}")
     }
   } else {
-    inputs.Receipts {}
+    Receipts {}
   }
 
-  dates = dates_for(options.date)
-  var warning = "", saved_count = current.releases.size
-  if options.dry_run {
-    current.issue(dates, demand, receipts.rows, options.adjustments())
-    warning = if current.releases.size == saved_count {
-      "Dry run: this would make no new release.\n"
-    } else {
-      "Dry run: this release hasn't been saved.\n"
-    }
+  Request { dates: dates_for(options.date), demand, receipts, adjustments: options.adjustments() }
+}
+
+fn preview(take unsaved: Book, request: Request) -> Text {
+  previous = request.apply(edit unsaved)
+  notice = if unsaved.releases.last() == previous {
+    "Dry run: this would make no new release.\n"
   } else {
-    refuse_future(dates)
-    updated = storage.update(path, (edit latest) => {
-      if latest.terms != current.terms { fail error.other("the book was replaced during this run") }
-      latest.issue(dates, demand, receipts.rows, options.adjustments())
-    })
-
-    // Another run may have made a release since the book was first read.
-    saved_count = updated.releases_before
-    current = updated.book
+    "Dry run: this release hasn't been saved.\n"
   }
 
-  closing = report.describe_inputs(current, current.releases.get(saved_count - 1), demand, receipts)
-  warning + report.describe_last(current) + closing
+  notice + request.describe(unsaved, previous)
+}
+
+// Another run may have made a release since the book was first read, so this reads it again.
+fn issue_and_save(path: Path, terms: Terms, request: Request) -> Text {
+  refuse_future(request.dates)
+  var previous: Release? = none
+  saved = storage.update(path, (edit latest) => {
+    if latest.terms != terms { fail error.other("the book was replaced during this run") }
+    previous = request.apply(edit latest)
+  })
+
+  request.describe(saved, previous)
+}
+
+// Issues the schedule, and returns the release that was the last one until then, if there was any.
+fn Request.apply(self, edit target: Book) -> Release? {
+  previous = copy target.releases.last()
+  target.issue(@dates, @demand, @receipts.rows, @adjustments)
+  previous
+}
+
+fn Request.describe(self, issued: Book, previous: Release?) -> Text {
+  report.describe_last(issued) + report.describe_inputs(issued, previous, @demand, @receipts)
 }
 
 fn agree(path: Path, options: Agree) -> Text {
@@ -116,7 +141,7 @@ fn agree(path: Path, options: Agree) -> Text {
   }
 
   claim if succeeds {
-    any storage.update returned saved { result == report.describe_last(saved.book) }
+    any storage.update returned saved { result == report.describe_last(saved) }
   }
 
   dates = dates_for(options.date)
@@ -125,7 +150,7 @@ fn agree(path: Path, options: Agree) -> Text {
     latest.agree(dates, options.week, options.quantity, options.reference)
   })
 
-  report.describe_last(saved.book)
+  report.describe_last(saved)
 }
 
 fn show(saved: Book, options: Show) -> Text {

@@ -9,17 +9,13 @@ pub fn create(path: Path, book: Book) { io.save_new(path, encode(book)) }
 
 pub fn load(path: Path) -> Book { decode(io.read(path)) }
 
-// A book as it was saved, and how many releases it had just before the change.
-pub data Updated { book: Book, releases_before: Size }
-
-// Applies a change while other runs wait.
-pub fn update<E>(path: Path, change: readonly fn(edit Book) fails E) -> Updated {
-  var saved: Updated? = none
+// Applies a change while other runs wait, and returns the book as it was saved.
+pub fn update<E>(path: Path, change: fn(edit Book) fails E) -> Book {
+  var saved: Book? = none
   io.update(path, contents => {
     var book = decode(contents else fail io.error(path, :missing))
-    releases_before = book.releases.size
     change(edit book)
-    saved = Updated { book, releases_before }
+    saved = book
     encode(book)
   })
 
