@@ -107,13 +107,49 @@ pub fn read_receipts(terms: Terms, text: Str) -> Receipts {
   Receipts { rows, other_parts }
 }
 
+// Returns this part's rows, and how many rows were left out because they're about other parts.
+fn rows_for_part<Row: csv.Csv + Owned>(part: Str, text: Str) -> (List<Row>, Int) {
+  var reader = csv.named_reader(text, ',')
+  headings = reader.names
+  reader.rename_columns(name => spelling.plain(name))
+  used = csv.column_names<Row>()
+  refuse_missing_columns(reader.names, used)
+
+  part_key = spelling.key(part)
+  var rows = List<Row>(), other_parts = 0, suspects = suspects_among(reader.names, used)
+  while reader.next() {
+    for edit column in suspects { column.record(reader.row[column.position], part_key) }
+
+    if reader.get("part") is some(named) and named.trim() != part.trim() {
+      refuse_doubtful_part(reader, named, part, part_key)
+      other_parts += 1
+    } else {
+      rows.push(reader.decode<Row>(csv.RecordOptions { trim_cells: true }))
+    }
+  }
+
+  refuse_several_parts(suspects, headings)
+  (rows, other_parts)
+}
+
+fn refuse_missing_columns(names: [Text], used: [Text]) {
+  for name in used {
+    if not names.has(name) { fail Problem.missing_column(name) }
+  }
+}
+
+// One more row among those left out would go unnoticed, so the reader's row has to be plainly
+// another part's, or else empty.
+fn refuse_doubtful_part(reader: csv.Reader, named: Str, part: Str, part_key: Str) {
+  if spelling.looks_blank(named) {
+    if not reader.row.all(cell => cell.is_blank()) { fail Problem.no_part(reader.line) }
+  } else if spelling.key(named) == part_key {
+    fail Problem.similar_part(reader.line, part)
+  }
+}
+
 // A column that may hold the parts under another heading, and what has been seen in it.
 data Suspect { position: Size, has_this_part: Bool = false, has_other: Bool = false }
-
-fn Suspect.see(edit self, cell: Str, part_key: Str) {
-  edit is_seen = if spelling.key(cell) == part_key { @has_this_part } else { @has_other }
-  is_seen = is_seen or not spelling.plain(cell).is_empty()
-}
 
 // Returns the unused columns, in order, unless there's one called part.
 fn suspects_among(names: [Text], used: [Text]) -> List<Suspect> {
@@ -122,38 +158,18 @@ fn suspects_among(names: [Text], used: [Text]) -> List<Suspect> {
   columns.filter(column => not used.has(names[column.position]))
 }
 
-// Also returns how many rows were skipped, because they're about other parts.
-fn rows_for_part<Row: csv.Csv + Owned>(part: Str, text: Str) -> (List<Row>, Int) {
-  var reader = csv.named_reader(text, ',')
-  headings = reader.names
-  reader.rename_columns(name => spelling.plain(name))
-  for name in csv.column_names<Row>() {
-    if not reader.names.has(name) { fail Problem.missing_column(name) }
+// A blank cell counts as neither, even though it has the same key as a part that's called 0. That's
+// tested last, since this runs on every unused cell.
+fn Suspect.record(edit self, cell: Str, part_key: Str) {
+  if spelling.key(cell) == part_key {
+    @has_this_part = @has_this_part or not spelling.looks_blank(cell)
+  } else {
+    @has_other = @has_other or not spelling.looks_blank(cell)
   }
+}
 
-  key = spelling.key(part)
-  var rows = List<Row>(), skipped = 0
-  var suspects = suspects_among(reader.names, csv.column_names<Row>())
-  while reader.next() {
-    for edit column in suspects { column.see(reader.row[column.position], key) }
-
-    if reader.get("part") is some(named) and named.trim() != part.trim() {
-      // One more row among those left out would go unnoticed, so it has to be plainly another's.
-      if spelling.plain(named).is_empty() {
-        if not reader.row.all(cell => cell.is_blank()) { fail Problem.no_part(reader.line) }
-      } else if spelling.key(named) == key {
-        fail Problem.similar_part(reader.line, part)
-      }
-
-      skipped += 1
-    } else {
-      rows.push(reader.decode<Row>(csv.RecordOptions { trim_cells: true }))
-    }
-  }
-
+fn refuse_several_parts(suspects: [Suspect], headings: [Text]) {
   if suspects.first_where(column => column.has_this_part and column.has_other) is some(mixed) {
     fail Problem.several_parts(mixed.position, headings[mixed.position])
   }
-
-  (rows, skipped)
 }

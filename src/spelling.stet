@@ -15,6 +15,8 @@ pub fn plain(name: Str) -> Text {
   unicode.name_key(visible)
 }
 
+pub fn looks_blank(name: Str) -> Bool { plain(name).is_empty() }
+
 // Two notes or part numbers with one key look alike. A spreadsheet drops leading zeros.
 pub fn key(name: Str) -> Text {
   unicode.split_prefix_where(plain(name), char => char == '0').1
