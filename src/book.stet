@@ -81,19 +81,19 @@ fn has_right_baseline(releases: [Release], at: Size) -> Bool {
     and (release.baseline == 0 or releases[release.baseline].week < release.week)
 }
 
-fn keeps_frozen(terms: Terms, before: Release, after: Release) -> Bool {
-  every week, packs in after.packs {
-    week >= after.week + terms.frozen_weeks
-      or before.packs.get(week) == packs
-      or after.agreement?.week == week
+fn keeps_frozen(terms: Terms, previous: Release, release: Release) -> Bool {
+  every week, packs in release.packs {
+    week >= release.week + terms.frozen_weeks
+      or previous.packs.get(week) == packs
+      or release.agreement?.week == week
   }
 }
 
-fn keeps_percentage(terms: Terms, baseline: Release, before: Release, after: Release) -> Bool {
-  every week, packs in after.packs {
-    week >= after.week + terms.frozen_weeks + terms.flexible_weeks
-      or before.packs.get(week) == packs
-      or after.agreement?.week == week
+fn keeps_percentage(terms: Terms, baseline: Release, previous: Release, release: Release) -> Bool {
+  every week, packs in release.packs {
+    week >= release.week + terms.frozen_weeks + terms.flexible_weeks
+      or previous.packs.get(week) == packs
+      or release.agreement?.week == week
       or (baseline.packs.get(week) is some(was)
         and (packs - was).abs() * 100 <= was * terms.percent)
   }
@@ -209,8 +209,8 @@ pub fn Book.issue(
     shutdown_weeks,
   }
 
-  prove if @releases.last() is some(before) {
-    keeps_percentage(@terms, @releases[next.baseline], before, next)
+  prove if @releases.last() is some(previous) {
+    keeps_percentage(@terms, @releases[next.baseline], previous, next)
   }
 
   if not @would_repeat(next) { @releases.push(next) }
@@ -238,28 +238,28 @@ pub fn Book.agree(edit self, dates: Dates, day: time.Date, quantity: Quantity, r
 
   // The release that stands records the agreement, and replans nothing.
   claim if succeeds {
-    @releases.last() is some(last)
-      and (old @releases).last() is some(before)
-      and last.dates.effective == dates.effective
-      and last.agreement == Agreement { week: agreed_week, reference }
-      and last.packs[agreed_week] * @terms.pack_size == quantity
-      and last.packs == before.packs.with_item_at(agreed_week, last.packs[agreed_week])
-      and last.demand == before.demand
-      and last.received == before.received
-      and last.count == before.count
-      and last.safety_stock == before.safety_stock
-      and last.shutdown_weeks == before.shutdown_weeks
+    @releases.last() is some(release)
+      and (old @releases).last() is some(previous)
+      and release.dates.effective == dates.effective
+      and release.agreement == Agreement { week: agreed_week, reference }
+      and release.packs[agreed_week] * @terms.pack_size == quantity
+      and release.packs == previous.packs.with_item_at(agreed_week, release.packs[agreed_week])
+      and release.demand == previous.demand
+      and release.received == previous.received
+      and release.count == previous.count
+      and release.safety_stock == previous.safety_stock
+      and release.shutdown_weeks == previous.shutdown_weeks
   }
 
   // It authorizes what was authorized, what's past or frozen, and every week up to the agreed one
   // if that's within the material weeks. It authorizes no others.
   spec current_week = (old @terms).week_of(dates.effective)
   claim if succeeds {
-    @releases.last() is some(last)
-      and (old @releases).last() is some(before)
+    @releases.last() is some(release)
+      and (old @releases).last() is some(previous)
       and every week in 0..@terms.weeks {
-        (week < last.authorized_weeks)
-          == (week < before.authorized_weeks
+        (week < release.authorized_weeks)
+          == (week < previous.authorized_weeks
             or week < current_week + @terms.frozen_weeks
             or week <= agreed_week < current_week + @terms.material_weeks)
       }

@@ -9,7 +9,7 @@ pub fn release_csv(book: Book, at: Size) -> Text {
 
   terms = book.terms
   release = book.releases[at]
-  open = supply.still_to_deliver(terms, release.packs, release.received)
+  to_deliver = supply.still_to_deliver(terms, release.packs, release.received)
   var out = csv.Writer.for_people(',', line_ending: :lf)
   out.write_row([
     "part", "release", "week_of", "zone", "packs", "quantity", "cumulative", "to_deliver",
@@ -24,7 +24,7 @@ pub fn release_csv(book: Book, at: Size) -> Text {
       "{packs}",
       "{packs * terms.pack_size}",
       "{supply.called_off(terms, release.packs, week + 1)}",
-      "{open[week]}",
+      "{to_deliver[week]}",
       if week < release.authorized_weeks { "yes" } else { "no" },
     ])
   }

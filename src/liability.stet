@@ -55,15 +55,15 @@ pub fn as_of(book: Book, at: Size) -> Liability {
 
   // Parts are numbered in the order that they're delivered. Each that hasn't arrived is counted
   // under the heading that describes it, and none both at its price and for its material.
-  spec standing = book.releases[at]
-  spec firm_end = called_off_before(book.terms, standing, standing.week + book.terms.frozen_weeks)
-  spec end = called_off_before(book.terms, standing, book.terms.weeks)
-  claim result.firm == outstanding(standing, 0, firm_end)
-  claim result.material_only == outstanding(standing, firm_end, result.peak)
-  claim result.stranded == outstanding(standing, end, result.peak)
+  spec issued = book.releases[at]
+  spec firm_end = called_off_before(book.terms, issued, issued.week + book.terms.frozen_weeks)
+  spec end = called_off_before(book.terms, issued, book.terms.weeks)
+  claim result.firm == outstanding(issued, 0, firm_end)
+  claim result.material_only == outstanding(issued, firm_end, result.peak)
+  claim result.stranded == outstanding(issued, end, result.peak)
 
   // So stopping is never charged for more parts than were authorized or are firm.
-  claim result.firm + result.material_only == outstanding(standing, 0, max(result.peak, firm_end))
+  claim result.firm + result.material_only == outstanding(issued, 0, max(result.peak, firm_end))
 
   terms = book.terms
   release = book.releases[at]

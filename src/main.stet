@@ -154,11 +154,11 @@ fn agree(path: Path, options: Agree) -> Text {
 }
 
 fn show(saved: Book, options: Show) -> Text {
-  count = saved.releases.size
-  if count == 0 { fail book.Refusal.nothing_issued }
-  number = options.release else count
-  if not (1 <= number <= count) {
-    fail error.other("the releases are numbered from 1 to {count}")
+  last_number = saved.releases.size
+  if last_number == 0 { fail book.Refusal.nothing_issued }
+  number = options.release else last_number
+  if not (1 <= number <= last_number) {
+    fail error.other("the releases are numbered from 1 to {last_number}")
   }
 
   if options.csv {

@@ -142,10 +142,10 @@ fn Model.shutdown(self, given: Adjustments) -> List<Bool> {
 
 fn Model.permits(self, current_week: Int, week: Int, packs: Int) -> Bool {
   if packs < 0 { return false }
-  standing = @issued.last() else return week >= current_week or packs == 0
+  last = @issued.last() else return week >= current_week or packs == 0
   is_agreed = @issued.any(release => release.week() == current_week and release.agreed_week == week)
   ahead = week - current_week
-  if ahead < @terms.frozen_weeks or is_agreed { return packs == standing.packs[week] }
+  if ahead < @terms.frozen_weeks or is_agreed { return packs == last.packs[week] }
   if ahead >= @terms.frozen_weeks + @terms.flexible_weeks { return true }
   was = @issued[@opening(current_week)].packs[week]
   was * (100 - @terms.percent) <= packs * 100 <= was * (100 + @terms.percent)
@@ -426,14 +426,14 @@ fn Model.costs(self, at: Int) -> List<Text> {
   ]
 }
 
-fn cents(count: Int, each: Price) -> Int {
-  exact = count * Int(each.units)
+fn cents(quantity: Int, each: Price) -> Int {
+  exact = quantity * Int(each.units)
   exact / 100 + if exact % 100 >= 50 { 1 } else { 0 }
 }
 
 fn money(amount: Int) -> Text { "{amount / 100}.{amount / 10 % 10}{amount % 10}" }
 
-fn parts(count: Int) -> Text { count.with_noun("part", "parts").replace(",", "") }
+fn parts(quantity: Int) -> Text { quantity.with_noun("part", "parts").replace(",", "") }
 
 pub fn Model.suppliers_copy(self, at: Int) -> Text {
   release = @issued[at]

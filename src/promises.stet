@@ -93,8 +93,8 @@ pub spec fn has_demand(release: Release, earlier: [Release], listed: [Quantity?]
   release.demand.size == listed.size and every week, parts in release.demand {
     if listed[week] is some(given) {
       parts == given
-    } else if week <= release.week and earlier.last() is some(last) {
-      last.demand.get(week) == parts
+    } else if week <= release.week and earlier.last() is some(previous) {
+      previous.demand.get(week) == parts
     } else {
       parts == 0
     }
@@ -156,8 +156,8 @@ pub spec fn has_shutdown(
     every week in 0..terms.weeks {
       release.shutdown_weeks.has(week) == any day in days { terms.week_of(day) == week }
     }
-  } else if earlier.last() is some(last) {
-    release.shutdown_weeks == last.shutdown_weeks
+  } else if earlier.last() is some(previous) {
+    release.shutdown_weeks == previous.shutdown_weeks
   } else {
     release.shutdown_weeks.is_empty()
   }

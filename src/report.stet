@@ -7,7 +7,7 @@ import ./inputs { Demand, Receipts }
 import ./liability
 import ./statements
 import ./supply
-import ./terms { Price, Terms }
+import ./terms { Price, Quantity, Terms }
 
 fn title(terms: Terms) -> Text {
   printf.replace_control_chars("{terms.part} from {terms.supplier}")
@@ -47,11 +47,11 @@ pub fn describe_last(book: Book) -> Text {
   describe_release(book, book.releases.size - 1)
 }
 
-// Says what a run lowered, what it kept and what it left out of its input files. `standing` was the
+// Says what a run lowered, what it kept and what it left out of its input files. `previous` was the
 // last release before the run, and still is if the run made no new one.
 pub fn describe_inputs(
   book: Book,
-  standing: read Release?,
+  previous: read Release?,
   demand: Demand,
   receipts: Receipts,
 ) -> Text {
@@ -59,13 +59,17 @@ pub fn describe_inputs(
 
   release = book.releases[book.releases.size - 1]
   current_week = release.week
-  var lines = if standing is some(before) { lowered_lines(book.terms, before, release) } else { "" }
+  var lines = ""
+  if previous?.demand is some(previous_demand) {
+    lines.add(lowered_lines(book.terms, previous_demand, release))
+  }
+
   if book.terms.has_week(current_week)
       and demand.by_week[current_week] is none
       and release.demand[current_week] > 0 {
     kept = parts(release.demand[current_week])
-    week = book.terms.first_day(current_week)
-    lines.add("Kept: demand for {kept} in the week of {week}, which the file doesn't list\n")
+    day = book.terms.first_day(current_week)
+    lines.add("Kept: demand for {kept} in the week of {day}, which the file doesn't list\n")
   }
 
   if demand.outside > 0 {
@@ -82,11 +86,11 @@ pub fn describe_inputs(
 }
 
 // A file that lists only part of a week can't be told from a true correction.
-fn lowered_lines(terms: Terms, before: Release, release: Release) -> Text {
+fn lowered_lines(terms: Terms, previous_demand: [Quantity], release: Release) -> Text {
   var lines = ""
   for week in 0..terms.weeks {
     day = terms.first_day(week)
-    (from, to) = (before.demand[week], release.demand[week])
+    (from, to) = (previous_demand[week], release.demand[week])
     if day < release.dates.effective and to < from {
       lines.add(
         "Lowered: demand in the week of {day}, from {from.with_commas()} to {to.with_commas()}. Check that the file lists the whole week\n"
@@ -132,9 +136,9 @@ fn remarks(terms: Terms, release: Release, previous: read Release?) -> Text {
     said.push("safety stock {release.safety_stock.with_commas()}")
   }
 
-  if release.agreement is some(agreement) and previous is some(before) {
+  if release.agreement is some(agreement) and previous?.packs is some(previous_packs) {
     week = agreement.week
-    from = (before.packs[week] * terms.pack_size).with_commas()
+    from = (previous_packs[week] * terms.pack_size).with_commas()
     to = (release.packs[week] * terms.pack_size).with_commas()
     said.push("week of {terms.first_day(week)} agreed from {from} to {to} ({agreement.reference})")
   }
@@ -149,8 +153,8 @@ fn remarks(terms: Terms, release: Release, previous: read Release?) -> Text {
 fn heading(book: Book, at: Size) -> Text {
   release = book.releases[at]
   basis = if release.agreement is some(agreement) {
-    week = book.terms.first_day(agreement.week)
-    "Agreed for the week of {week}: {printf.replace_control_chars(agreement.reference)}\n"
+    day = book.terms.first_day(agreement.week)
+    "Agreed for the week of {day}: {printf.replace_control_chars(agreement.reference)}\n"
   } else if release.week >= book.terms.weeks {
     "The agreement ended on {book.terms.last_day()}.\n"
   } else if at > 0 {
@@ -164,29 +168,29 @@ fn heading(book: Book, at: Size) -> Text {
 
 // A past week is only listed if it's overdue or has just been changed.
 fn schedule_table(terms: Terms, release: Release, previous: read Release?) -> Text {
-  open = supply.still_to_deliver(terms, release.packs, release.received)
+  to_deliver = supply.still_to_deliver(terms, release.packs, release.received)
   stock = supply.projected_stock(terms, release.packs, release.outlook())
   var rows: List<List<Text>> = [
     ["Week of", "Zone", "Demand", "Quantity", "Change", "Cumulative", "To deliver", "Stock"],
   ]
   for week, packs in release.packs {
     zone = terms.zone(week, release.week)
-    change = if previous is some(before) {
-      (packs - before.packs[week]) * terms.pack_size
+    change = if previous?.packs is some(previous_packs) {
+      (packs - previous_packs[week]) * terms.pack_size
     } else {
       0
     }
 
-    if zone is :past and open[week] == 0 and change == 0 { continue }
+    if zone is :past and to_deliver[week] == 0 and change == 0 { continue }
 
     rows.push([
       "{terms.first_day(week)}",
       zone.name,
       release.demand[week].with_commas(),
       (packs * terms.pack_size).with_commas(),
-      signed(change),
+      if change == 0 { "" } else { signed(change) },
       supply.called_off(terms, release.packs, week + 1).with_commas(),
-      open[week].with_commas(),
+      to_deliver[week].with_commas(),
       if zone is :past { "" } else { stock[week].with_commas() },
     ])
   }
@@ -217,9 +221,9 @@ fn balance_lines(terms: Terms, release: Release) -> Text {
   due = supply.called_off(terms, release.packs, weeks_due)
   prove due == statements.parts_due(terms, release)
   outcome = match supply.balance(terms, release.packs, weeks_due, release.received) {
-    :backlog(count) => "Backlog: {count.with_commas()}."
+    :backlog(quantity) => "Backlog: {quantity.with_commas()}."
     :level => "No backlog or surplus."
-    :surplus(count) => "Surplus: {count.with_commas()}."
+    :surplus(quantity) => "Surplus: {quantity.with_commas()}."
   }
 
   "Due before this week: {due.with_commas()}. Received: {release.received.with_commas()}. {outcome}\n"
@@ -258,7 +262,7 @@ fn count_line(terms: Terms, release: Release) -> Text {
 
   count = release.count else return ""
   records = terms.opening_stock + count.received_before - release.demand[..count.week].sum()
-  difference = if count.parts == records { "0" } else { signed(count.parts - records) }
+  difference = signed(count.parts - records)
   "Count of {terms.first_day(count.week)}: {count.parts.with_commas()}. By the records: {records.with_commas()}. Difference: {difference}.\n"
 }
 
@@ -304,14 +308,14 @@ fn closed_delivery_lines(terms: Terms, release: Release) -> Text {
   proved require release.packs.size == terms.weeks and release.demand.size == terms.weeks
   claim result == statements.closed_deliveries(terms, release)
 
-  open = supply.still_to_deliver(terms, release.packs, release.received)
+  to_deliver = supply.still_to_deliver(terms, release.packs, release.received)
   var lines = ""
   for week in 0..terms.weeks {
     invariant lines
       == range_list(0, week).flat_map(done => statements.closed_delivery(terms, release, done))
 
     // A backlog is taken to arrive in the release's own week.
-    arriving = if week == release.week { open[..week + 1].sum() } else { open[week] }
+    arriving = if week == release.week { to_deliver[..week + 1].sum() } else { to_deliver[week] }
     prove statements.counted_on(terms, release, week)
         - statements.counted_on(terms, release, week - 1)
       == if week < release.week { 0 } else { arriving }
@@ -344,18 +348,12 @@ fn liability_lines(book: Book, at: Size) -> Text {
     """
 }
 
-fn parts(count: Int) -> Text {
-  if count == 1 { "1 part" } else { "{count.with_commas()} parts" }
+fn parts(quantity: Int) -> Text {
+  if quantity == 1 { "1 part" } else { "{quantity.with_commas()} parts" }
 }
 
 fn signed(change: Int) -> Text {
-  if change == 0 {
-    ""
-  } else if change > 0 {
-    "+{change.with_commas()}"
-  } else {
-    change.with_commas()
-  }
+  if change > 0 { "+{change.with_commas()}" } else { change.with_commas() }
 }
 
 fn money(cents: i128) -> Text { "{cents / 100}.{Int(cents % 100).zero_pad(2)}".with_commas() }

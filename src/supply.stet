@@ -54,20 +54,20 @@ pub fn still_to_deliver(terms: Terms, packs: [Packs], received: Received) -> Lis
     result[..weeks].sum() == max(packs[..weeks].sum() * terms.pack_size - received, 0)
   }
 
-  var open = List<Int>(), unused: Int = received
-  for week, count in packs {
-    invariant open.size == week
+  var to_deliver = List<Int>(), unused: Int = received
+  for week, week_packs in packs {
+    invariant to_deliver.size == week
     invariant unused == max(received - packs[..week].sum() * terms.pack_size, 0)
     invariant every weeks in 0..=week {
-      open[..weeks].sum() == max(packs[..weeks].sum() * terms.pack_size - received, 0)
+      to_deliver[..weeks].sum() == max(packs[..weeks].sum() * terms.pack_size - received, 0)
     }
 
-    filled = min(count * terms.pack_size, unused)
-    open.push(count * terms.pack_size - filled)
+    filled = min(week_packs * terms.pack_size, unused)
+    to_deliver.push(week_packs * terms.pack_size - filled)
     unused -= filled
   }
 
-  open
+  to_deliver
 }
 
 // The stock at the end of a week, if the supplier has caught up by then. A shortage is negative.
