@@ -1,6 +1,6 @@
 import ./helpers {
-  count_of, in_week, last_packs, receipt, safety_stock_of, sample_book, sample_terms, shutdown_in,
-  steady,
+  count_of, in_week, last_packs, receipt, safety_stock_of, sample_book, sample_date, sample_terms,
+  shutdown_in, steady, wednesday,
 }
 
 test "the first release rounds the running total up to whole packs, after the opening stock" {
@@ -83,7 +83,7 @@ test "from the last week on, demand needn't list any week" {
 test "demand has to reach the latest week that the last release needs" {
   var book = sample_book()
   book.issue(in_week(0), Demand { by_week: [100, 100, 100, 100, 0, 1, 0, 0] })
-  book.agree(in_week(0), day_in(1), 0, "mail")
+  book.agree(in_week(0), sample_date(1, wednesday), 0, "mail")
   five_weeks = Demand { by_week: [100, 100, 100, 100, 100, none, none, none] }
   one_week = Demand { by_week: [100, none, none, none, none, none, none, none] }
   for (dates, cut_off) in [(in_week(0), one_week), (in_week(4, 6), five_weeks)] {
@@ -115,11 +115,12 @@ test "a release can't be dated before the last one" {
 
 test "earlier weeks can be entered, until the week of the first entry is over" {
   var book = Book.new(sample_terms())
-  book.issue(dated(0, entered: 21), steady(100))
-  book.issue(dated(7, entered: 27), steady(100))
-  expect book.issue(dated(each(7, 14, 27), entered: 28), steady(100)) fails :week_is_over
-  book.agree(dated(27, entered: 28), day_in(3), 0, "Sunday's call")
-  book.issue(dated(28, entered: 34), steady(100))
+  book.issue(in_week(0, entered: sample_date(3)), steady(100))
+  book.issue(in_week(1, entered: sample_date(3, 6)), steady(100))
+  (week, day) = each((1, 0), (2, 0), (3, 6))
+  expect book.issue(in_week(week, day, entered: sample_date(4)), steady(100)) fails :week_is_over
+  book.agree(in_week(3, 6, entered: sample_date(4)), sample_date(3, wednesday), 0, "Sunday's call")
+  book.issue(in_week(4, entered: sample_date(4, 6)), steady(100))
   expect book.releases.size == 4
 }
 
@@ -129,11 +130,9 @@ test "after the agreement has ended, nothing changes" {
   expect last_packs(book) == last_packs(sample_book())
 }
 
-fn day_in(week: Int) -> time.Date { in_week(week, 2).effective }
-
 test "an agreement changes one frozen week, and later plans keep it" {
   var book = sample_book()
-  book.agree(in_week(1), day_in(2), 30, "mail 17")
+  book.agree(in_week(1), sample_date(2, wednesday), 30, "mail 17")
   expect last_packs(book) == [10, 10, 3, 10, 10, 10, 10, 10]
   expect book.releases[1].agreement == Agreement { week: 2, reference: "mail 17" }
   book.issue(in_week(1), steady(100))
@@ -142,7 +141,7 @@ test "an agreement changes one frozen week, and later plans keep it" {
 
 test "an agreed flexible week holds until the next week, and then moves from there" {
   var book = sample_book()
-  book.agree(in_week(0), day_in(4), 200, "mail 18")
+  book.agree(in_week(0), sample_date(4, wednesday), 200, "mail 18")
   book.issue(in_week(0, 6), steady(900))
   expect last_packs(book)[..5] == [10, 10, 12, 12, 20]
   book.issue(in_week(1), steady(900))
@@ -152,7 +151,7 @@ test "an agreed flexible week holds until the next week, and then moves from the
 test "an agreement between two runs doesn't renew the other weeks' allowances" {
   var book = sample_book()
   book.issue(in_week(1), steady(900))
-  book.agree(in_week(1), day_in(1), 0, "mail 19")
+  book.agree(in_week(1), sample_date(1, wednesday), 0, "mail 19")
   book.issue(in_week(1), steady(900))
   expect last_packs(book)[..6] == [10, 0, 10, 12, 12, 12]
 }
@@ -169,18 +168,23 @@ test "an agreement authorizes the firm weeks, and its own if that's within the m
   )
   var book = Book.new(Terms { ..sample_terms(), material_weeks: 3 })
   book.issue(in_week(0), steady(100))
-  book.agree(in_week(current_week), day_in(agreed), 300, "mail")
+  book.agree(in_week(current_week), sample_date(agreed, wednesday), 300, "mail")
   expect book.releases[0].authorized_weeks == 3
   expect book.releases[1].authorized_weeks == authorized_weeks
 }
 
 test "an agreement is refused where it makes no sense" {
   var empty = Book.new(sample_terms()), book = sample_book()
-  expect empty.agree(in_week(0), day_in(0), 10, "x") fails :nothing_issued
-  expect book.agree(in_week(-1), day_in(0), 10, "x") fails :before_last_release(_)
-  expect book.agree(in_week(0), day_in(each(-1, 8)), 10, "x") fails :outside_agreement(_)
-  expect book.agree(in_week(0), day_in(5), 10, "x") fails :only_a_forecast(_)
-  expect book.agree(in_week(0), day_in(1), 15, "x") fails :not_whole_packs(10)
+  expect empty.agree(in_week(0), sample_date(0, wednesday), 10, "x") fails :nothing_issued
+  expect book.agree(in_week(-1), sample_date(0, wednesday), 10, "x") fails :before_last_release(_)
+  expect book.agree(
+    in_week(0),
+    sample_date(each(-1, 8), wednesday),
+    10,
+    "x",
+  ) fails :outside_agreement(_)
+  expect book.agree(in_week(0), sample_date(5, wednesday), 10, "x") fails :only_a_forecast(_)
+  expect book.agree(in_week(0), sample_date(1, wednesday), 15, "x") fails :not_whole_packs(10)
 }
 
 test "a backlog is still owed, so it isn't ordered again" {
@@ -214,7 +218,10 @@ test "repeating a command makes no second release" {
     book.issue(in_week(1), steady(150), [receipt("A", "2026-01-07", 100)])
   }
 
-  for _ in 0..2 { book.agree(in_week(1), day_in(1), 0, "mail 22") }
+  for _ in 0..2 {
+    book.agree(in_week(1), sample_date(1, wednesday), 0, "mail 22")
+  }
+
   expect book.releases.size == 3
 }
 
@@ -278,7 +285,7 @@ test "a count stays in force until another replaces it, which makes a release by
   expect book == counted_book()
   book.issue(in_week(1, 2), steady(100), given: count_of(6))
   expect book.releases.size == 3 and last_packs(book) == last_packs(counted_book())
-  book.agree(in_week(2), day_in(2), 100, "mail")
+  book.agree(in_week(2), sample_date(2, wednesday), 100, "mail")
   book.issue(in_week(9), steady(100))
   expect book.releases[4].count == Count { week: 1, parts: 6, received_before: 70 }
 }
@@ -330,7 +337,7 @@ test "a safety stock stays in force until it's changed, which makes a release by
   expect book.releases.size == 1
   book.issue(in_week(0), steady(100), given: safety_stock_of(46))
   expect last_packs(book) == book.releases[0].packs
-  book.agree(in_week(1), day_in(1), 100, "mail")
+  book.agree(in_week(1), sample_date(1, wednesday), 100, "mail")
   book.issue(in_week(2), steady(100))
   book.issue(in_week(2), steady(100), given: safety_stock_of(0))
   expect book.releases.map(release => release.safety_stock) == [45, 46, 46, 46, 0]
@@ -340,7 +347,7 @@ test "shutdown weeks stay in force until they're replaced, which makes a release
   var book = sample_book()
   book.issue(in_week(2), steady(100), given: shutdown_in([0, 1]))
   book.issue(in_week(2), steady(100), given: shutdown_in([1]))
-  book.agree(in_week(2), day_in(2), 100, "mail")
+  book.agree(in_week(2), sample_date(2, wednesday), 100, "mail")
   book.issue(in_week(3), steady(100))
   book.issue(in_week(3), steady(100), given: shutdown_in([]))
   expect book.releases.map(release => release.shutdown_weeks) == [[], [0, 1], [1], [1], [1], []]
@@ -350,7 +357,7 @@ test "shutdown weeks stay in force until they're replaced, which makes a release
 test "the same shutdown weeks make no new release, by whichever days and in whatever order" {
   var book = Book.new(sample_terms())
   book.issue(in_week(0), steady(100), given: shutdown_in([3, 6]))
-  same_weeks = [in_week(6, 6), in_week(3), in_week(6)].map(dates => dates.effective)
+  same_weeks: List<time.Date> = [sample_date(6, 6), sample_date(3), sample_date(6)]
   again = Adjustments { shutdown_days: each(none, some(same_weeks)) }
   book.issue(in_week(0), steady(100), given: again)
   expect book.releases.size == 1
@@ -358,7 +365,10 @@ test "the same shutdown weeks make no new release, by whichever days and in what
 
 test "a shutdown has to be in a week of the agreement, but other refusals come first" {
   var book = Book.new(sample_terms())
-  outside = Adjustments { shutdown_days: [day_in(3), each(in_week(-1, 6), in_week(8)).effective] }
+  outside = Adjustments {
+    shutdown_days: [sample_date(3, wednesday), each(sample_date(-1, 6), sample_date(8))],
+  }
+
   expect book.issue(in_week(0), steady(100), given: outside) fails :shutdown_outside_agreement
 
   returned = receipt("A", "2026-01-05", -1)
@@ -399,8 +409,8 @@ test "a shutdown leaves a frozen week alone, and cuts a flexible one by one perc
 test "an agreement can empty a shutdown week or fill it, and holds as in any other" {
   var book = sample_book()
   book.issue(in_week(1), steady(100), given: shutdown_in([2, 5]))
-  book.agree(in_week(1), day_in(2), 0, "closed")
-  book.agree(in_week(1), day_in(5), 200, "from the depot")
+  book.agree(in_week(1), sample_date(2, wednesday), 0, "closed")
+  book.agree(in_week(1), sample_date(5, wednesday), 200, "from the depot")
   book.issue(in_week(1), steady(100))
   expect last_packs(book) == [10, 10, 0, 12, 12, 20, 6, 10]
 }
@@ -434,14 +444,14 @@ test "whatever dates the releases carry, frozen weeks stay and a week's changes 
         today += days
       }
       :agree(days_back, week, packs) => {
-        book.agree(dated(today - days_back, today), day_in(week), 10 * packs, "mail") catch _ {
-          continue
-        }
+        dates = in_week(0, today - days_back, entered: sample_date(day: today))
+        book.agree(dates, sample_date(week, wednesday), 10 * packs, "mail") catch _ { continue }
 
         opening[week] = packs
       }
       :issue(days_back, demand) => {
-        book.issue(dated(today - days_back, today), steady(demand)) catch _ { expect days_back > 0 }
+        dates = in_week(0, today - days_back, entered: sample_date(day: today))
+        book.issue(dates, steady(demand)) catch _ { expect days_back > 0 }
         for week, packs in last_packs(book) {
           if week < today / 7 + 2 { expect packs == before[week] }
           if week < today / 7 + 5 { expect 5 * (packs - opening[week]).abs() <= opening[week] }
@@ -449,9 +459,4 @@ test "whatever dates the releases carry, frozen weeks stay and a week's changes 
       }
     }
   }
-}
-
-// Both days are counted from the start of the agreement.
-fn dated(day: Int, entered: Int) -> Dates {
-  Dates { effective: in_week(0, day).effective, entered: in_week(0, entered).effective }
 }

@@ -28,10 +28,17 @@ pub fn sample_terms() -> Terms {
   }
 }
 
-// A day of the sample agreement, counted in weeks and days from its start.
-pub fn in_week(week: Int, day: Int = 0) -> Dates {
-  effective = sample_terms().start.plus_days(7 * week + day) else panic("that isn't a date")
-  Dates { effective, entered: effective }
+pub const wednesday = 2
+
+// The date that's this many weeks and days after the sample agreement's start.
+pub fn sample_date(week: Int = 0, day: Int = 0) -> time.Date {
+  sample_terms().start.plus_days(7 * week + day) else panic("that isn't a date")
+}
+
+// The dates of a release on that day, which is entered on the same day unless another is given.
+pub fn in_week(week: Int, day: Int = 0, entered: time.Date? = none) -> Dates {
+  effective = sample_date(week, day)
+  Dates { effective, entered: entered else effective }
 }
 
 pub fn count_of(parts: Quantity?) -> Adjustments { Adjustments { count: parts } }
@@ -40,7 +47,7 @@ pub fn safety_stock_of(parts: Quantity?) -> Adjustments { Adjustments { safety_s
 
 // A shutdown in these weeks of the sample agreement, each given by its Wednesday.
 pub fn shutdown_in(weeks: [Int]) -> Adjustments {
-  Adjustments { shutdown_days: weeks.map(week => in_week(week, 2).effective) }
+  Adjustments { shutdown_days: weeks.map(week => sample_date(week, wednesday)) }
 }
 
 // The same demand in every week of the sample agreement from `first` on.

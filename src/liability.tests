@@ -1,4 +1,4 @@
-import ./helpers { in_week, receipt, sample_book, steady }
+import ./helpers { in_week, receipt, sample_book, sample_date, steady }
 
 test "the first release authorizes material for its first five weeks" {
   expect as_of(sample_book(), 0) == Liability {
@@ -36,7 +36,7 @@ test "material that was delivered as parts is no longer a liability" {
 
 test "an agreement within the authorized weeks doesn't authorize any further ones" {
   var book = sample_book()
-  book.agree(in_week(2), in_week(2).effective, 0, "mail 20")
+  book.agree(in_week(2), sample_date(2), 0, "mail 20")
   expect as_of(book, 1).authorized == 400 and as_of(book, 1).peak == 500
 }
 

@@ -2,7 +2,7 @@
 // each subject, and those in transcripts/ follow a book for some weeks and check every word.
 
 import server/scenarios { CommandResult, move_clock, read_file, run_command, write_file }
-import ./helpers { in_week }
+import ./helpers { sample_date, wednesday }
 
 pub const new_book = "new book --part BR-7 --supplier Acme --start 2026-01-05 --weeks 8 --pack 10 --frozen 2 --flexible 3 --percent 20 --price 4 --material-cost 1.5"
 pub const stale_demand = "can't use the demand: there's no row for this week or a later week of the agreement. If nothing is needed, give a row with 0"
@@ -12,14 +12,14 @@ pub fn with_tool(scene: fn()) { scenarios.run(main, autostart: false, scene) }
 // The same demand in each week of the agreement from `first` on.
 pub fn demand_file(quantity: Int, first: Int) -> Text {
   var text = "date,quantity\n"
-  for week in first..8 { text.add("{in_week(week).effective},{quantity}\n") }
+  for week in first..8 { text.add("{sample_date(week)},{quantity}\n") }
   text
 }
 
 // It's Wednesday 2026-01-14, and last week's release called off 100 parts a week.
 pub fn in_second_week(scene: fn()) {
   with_tool(() => {
-    move_clock(in_week(1, 2).effective.start_of_day() + 12h - Clock.now())
+    move_clock(sample_date(1, wednesday).start_of_day() + 12h - Clock.now())
     write_file("steady", demand_file(100, 0))
     write_file("high", demand_file(150, 1))
     write_file("low", demand_file(0, 1))

@@ -1,8 +1,7 @@
 // A slow model of the program, which is written from the rules and calls none of its code.
 
-import time
 import ./book { Adjustments }
-import ./helpers { in_week }
+import ./helpers { sample_date }
 import ./inputs { Demand }
 import ./ledger { Receipt }
 import ./terms { Price, Quantity, Terms }
@@ -37,8 +36,6 @@ pub data Model {
   earlier_demand: List<Int> = [],  // As it stood before the last request that was accepted.
 }
 
-pub fn date_of(day: Int) -> time.Date { in_week(0, day).effective }
-
 fn Issued.week(self) -> Int { @day.floor_div(7) }
 
 fn Issued.target(self, week: Int) -> Int {
@@ -53,7 +50,7 @@ pub fn Model.apply(edit self, request: Request) -> Bool {
       if is_stale(day, listed.by_week) or @stops_early(day, listed) { return false }
       if given.count is not none and not (0 <= day < 7 * weeks) { return false }
       if given.shutdown_days is some(dates)
-          and dates.any(date => date < date_of(0) or date >= date_of(7 * weeks)) {
+          and dates.any(date => date < sample_date(0) or date >= sample_date(weeks)) {
         return false
       }
 
@@ -103,10 +100,10 @@ fn Model.stops_early(self, day: Int, listed: Demand) -> Bool {
 }
 
 fn Model.accepts_receipts(self, day: Int, receipts: [Receipt]) -> Bool {
-  earliest = date_of(min(@issued.first()?.day else day, 0))
+  earliest = sample_date(day: min(@issued.first()?.day else day, 0))
   fresh = receipts.filter(receipt => not @receipts.has(receipt))
   receipts.all(receipt => receipts.count(other => other.note == receipt.note) == 1)
-    and receipts.all(receipt => earliest <= receipt.date <= date_of(day))
+    and receipts.all(receipt => earliest <= receipt.date <= sample_date(day: day))
     and fresh.all(receipt => @receipts.all(known => known.note != receipt.note))
     and (@receipts + fresh).sum(receipt => receipt.quantity) >= 0
 }
@@ -136,7 +133,7 @@ fn Model.shutdown(self, given: Adjustments) -> List<Bool> {
   dates = given.shutdown_days else return @issued.last()?.is_shut else List.filled(weeks, false)
   List.filled_by(
     weeks,
-    week => dates.any(date => date_of(7 * week) <= date <= date_of(7 * week + 6)),
+    week => dates.any(date => sample_date(week) <= date <= sample_date(week, 6)),
   )
 }
 
@@ -158,7 +155,7 @@ fn Model.planned(self, day: Int, listed: [Quantity?], given: Adjustments) -> Iss
   counted =
     given.count.map(parts => Counted { week: current_week, parts }) else @issued.last()?.counted
   uncounted = @receipts.filter(
-    receipt => not (counted is some(count) and receipt.date < date_of(7 * count.week))
+    receipt => not (counted is some(count) and receipt.date < sample_date(count.week))
   )
   var next = Issued {
     day,
@@ -271,11 +268,11 @@ pub fn Model.report(self, at: Int) -> List<Text> {
     else => "Surplus: {release.received - due}."
   }
 
-  var lines: List<Text> = ["Release {at + 1} of {date_of(release.day)}: BR-7 from Acme"]
+  var lines: List<Text> = ["Release {at + 1} of {sample_date(day: release.day)}: BR-7 from Acme"]
   if release.agreed_week is some(week) {
-    lines.push("Agreed for the week of {date_of(7 * week)}: mail")
+    lines.push("Agreed for the week of {sample_date(week)}: mail")
   } else if current_week >= weeks {
-    lines.push("The agreement ended on {date_of(7 * weeks - 1)}.")
+    lines.push("The agreement ended on {sample_date(weeks - 1, 6)}.")
   } else if at > 0 {
     opening = @opening(current_week) + 1
     lines.push("Flexible weeks are within {@terms.percent}% of release {opening} unless agreed.")
@@ -299,7 +296,7 @@ pub fn Model.output(self, request: Request) -> List<Text> {
   for week, from in @earlier_demand {
     to = @issued[at].demand[week]
     if 7 * week < @issued[at].day and to < from {
-      what = "demand in the week of {date_of(7 * week)} from {from} to {to}"
+      what = "demand in the week of {sample_date(week)} from {from} to {to}"
       lines.push("Lowered: {what}. Check that the file lists the whole week")
     }
   }
@@ -307,7 +304,7 @@ pub fn Model.output(self, request: Request) -> List<Text> {
   :issue(day, listed, _, _) = request else return lines
   for week, kept in @issued[at].demand {
     if 7 * week <= day < 7 * week + 7 and listed.by_week[week] is none and kept > 0 {
-      what = "{parts(kept)} in the week of {date_of(7 * week)}"
+      what = "{parts(kept)} in the week of {sample_date(week)}"
       lines.push("Kept: demand for {what} which the file doesn't list")
     }
   }
@@ -322,7 +319,7 @@ fn Model.table(self, at: Int) -> List<Text> {
     zone = @zone(week, release.week())
     change = (packs - @issued[max(at - 1, 0)].packs[week]) * @terms.pack_size
     if zone == "past" and change == 0 and @to_deliver(release, week) == 0 { continue }
-    rows.add("{date_of(7 * week)} {zone} {release.demand[week]} {packs * @terms.pack_size} ")
+    rows.add("{sample_date(week)} {zone} {release.demand[week]} {packs * @terms.pack_size} ")
     if change != 0 {
       rows.add(if change > 0 { "+{change}" } else { "{change}" })
     }
@@ -340,7 +337,7 @@ fn Model.shortages(self, release: Issued) -> List<Text> {
   for week in max(release.week(), 0)..weeks {
     short = -@stock(release, week)
     if short > 0 {
-      lines.push("{short} short by the end of the week of {date_of(7 * week)}")
+      lines.push("{short} short by the end of the week of {sample_date(week)}")
     }
   }
 
@@ -362,7 +359,7 @@ fn Model.count(self, release: Issued) -> List<Text> {
   var records = @terms.opening_stock + release.received - release.received_since
   for week in 0..count.week { records -= release.demand[week] }
   difference = "{if count.parts > records { "+" } else { "" }}{count.parts - records}"
-  day = date_of(7 * count.week)
+  day = sample_date(count.week)
   ["Count of {day}: {count.parts}. By the records: {records}. Difference: {difference}."]
 }
 
@@ -371,7 +368,7 @@ fn Model.safety(self, release: Issued) -> List<Text> {
   var lines: List<Text> = ["Safety stock: {release.safety}."]
   for week, missing in @shortfalls(release) {
     if release.day < 7 * week + 7 and 0 < missing <= release.target(week) {
-      lines.push("{missing} below target at the end of the week of {date_of(7 * week)}")
+      lines.push("{missing} below target at the end of the week of {sample_date(week)}")
     }
   }
 
@@ -381,7 +378,7 @@ fn Model.safety(self, release: Issued) -> List<Text> {
 fn shutdown_line(release: Issued) -> List<Text> {
   var days = ""
   for week, is_shut in release.is_shut {
-    if is_shut and release.day < 7 * week + 7 { days.add(" {date_of(7 * week)}") }
+    if is_shut and release.day < 7 * week + 7 { days.add(" {sample_date(week)}") }
   }
 
   if days.is_empty() { [] } else { ["Shutdown weeks:{days}."] }
@@ -393,7 +390,7 @@ fn Model.closed_deliveries(self, release: Issued) -> List<Text> {
     backlog = if week == release.week() { @owed_before(release, week) } else { 0 }
     owed = @to_deliver(release, week) + backlog
     if is_shut and week >= release.week() and owed > 0 {
-      day = date_of(7 * week)
+      day = sample_date(week)
       lines.push("{owed} still to deliver in the closed week of {day} and counted as arriving")
     }
   }
@@ -418,7 +415,7 @@ fn Model.costs(self, at: Int) -> List<Text> {
   (firm_cost, material_cost) = (cents(firm, @terms.price), cents(material, @terms.material_cost))
   [
     "Material authorized since the start: {parts(authorized[at])}",
-    "Most ever authorized: {parts(peak)} in release {first + 1} of {date_of(@issued[first].day)}",
+    "Most ever authorized: {parts(peak)} in release {first + 1} of {sample_date(day: @issued[first].day)}",
     "Authorized but no longer called off: {parts(stranded)} costing {money(cents(stranded, @terms.material_cost))}",
     "Cost of stopping now: {money(firm_cost + material_cost)}",
     "{money(firm_cost)} for {parts(firm)} overdue or frozen",
@@ -439,7 +436,7 @@ pub fn Model.suppliers_copy(self, at: Int) -> Text {
   release = @issued[at]
   var text = "part,release,week_of,zone,packs,quantity,cumulative,to_deliver,material_authorized\n"
   for week, packs in release.packs {
-    text.add("BR-7,{at + 1},{date_of(7 * week)},{@zone(week, release.week())},{packs},")
+    text.add("BR-7,{at + 1},{sample_date(week)},{@zone(week, release.week())},{packs},")
     text.add("{packs * @terms.pack_size},{@parts_before(release, week + 1)},")
     text.add("{@to_deliver(release, week)},{if week < release.horizon { "yes" } else { "no" }}\n")
   }

@@ -3,10 +3,10 @@
 
 import ./book { Adjustments, Book }
 import ./export
-import ./helpers { in_week, sample_terms }
+import ./helpers { in_week, sample_date, sample_terms }
 import ./inputs { Demand }
 import ./ledger { Receipt }
-import ./model { Model, Request, date_of, plain_lines, weeks }
+import ./model { Model, Request, plain_lines, weeks }
 import ./report
 import ./terms { Money, Quantity, Terms }
 
@@ -66,7 +66,7 @@ pub fn Setup.terms(self) -> Terms {
 pub fn play(setup: Setup, steps: [Step], check: fn(Request, Bool, Model)) -> Model {
   var model = Model { terms: setup.terms() }, day: Int = setup.first_day, previous: Request? = none
   for number, step in steps {
-    fresh = Receipt { note: "DN-{number}", date: date_of(day), quantity: 1 }
+    fresh = Receipt { note: "DN-{number}", date: sample_date(day: day), quantity: 1 }
     request: Request = match step {
       :wait(days) => {
         day += days
@@ -81,7 +81,7 @@ pub fn play(setup: Setup, steps: [Step], check: fn(Request, Bool, Model)) -> Mod
         :issue(day, setup.listed(demand), [Receipt { ..fresh, quantity }], given)
       }
       :issue_with_late_note(demand, quantity, days_late) => {
-        late = Receipt { ..fresh, quantity, date: date_of(day - days_late) }
+        late = Receipt { ..fresh, quantity, date: sample_date(day: day - days_late) }
         :issue(day, setup.listed(demand), [late], Adjustments {})
       }
       :issue_with_all_receipts(demand, quantity) => :issue(
@@ -91,7 +91,7 @@ pub fn play(setup: Setup, steps: [Step], check: fn(Request, Bool, Model)) -> Mod
         Adjustments {},
       )
       :issue_with_shutdown(demand, days) => {
-        shutdown_days = days.filter_map(given => given.map(closed => date_of(closed)))
+        shutdown_days = days.filter_map(given => given.map(closed => sample_date(day: closed)))
         :issue(day, setup.listed(demand), [fresh], Adjustments { shutdown_days })
       }
       :odd_issue(demand, oddity, by) => {
@@ -100,9 +100,9 @@ pub fn play(setup: Setup, steps: [Step], check: fn(Request, Bool, Model)) -> Mod
           :backdated => []
           :note_twice => [known, fresh, known]
           :other_quantity => [fresh, Receipt { ..known, quantity: by }]
-          :other_date => [Receipt { ..known, date: date_of(day) }]
-          :old_receipt => [Receipt { ..fresh, date: date_of(-by) }]
-          :future_receipt => [Receipt { ..fresh, date: date_of(day + by) }]
+          :other_date => [Receipt { ..known, date: sample_date(day: day) }]
+          :old_receipt => [Receipt { ..fresh, date: sample_date(day: -by) }]
+          :future_receipt => [Receipt { ..fresh, date: sample_date(day: day + by) }]
         }
 
         :issue(
@@ -137,7 +137,7 @@ fn carry_out(edit real: Book, request: Request) -> Bool {
     match request {
       :issue(day, demand, receipts, given) => real.issue(in_week(0, day), demand, receipts, given)
       :agree(day, about_day, parts) =>
-        real.agree(in_week(0, day), date_of(about_day), parts, "mail")
+        real.agree(in_week(0, day), sample_date(day: about_day), parts, "mail")
     }
   } catch _ {
     return false

@@ -1,6 +1,7 @@
 import ./book { Adjustments, Dates }
 import ./helpers {
-  count_of, in_week, receipt, safety_stock_of, sample_book, sample_terms, shutdown_in, steady,
+  count_of, in_week, receipt, safety_stock_of, sample_book, sample_date, sample_terms, shutdown_in,
+  steady,
 }
 import ./terms { Money, Quantity, WeekCount }
 
@@ -61,7 +62,7 @@ test "the final account, after demand collapsed" {
 
 test "a shortage that an agreement leaves isn't called unavoidable" {
   var book = sample_book()
-  book.agree(in_week(0), in_week(1).effective, 90, "mail\n21")
+  book.agree(in_week(0), sample_date(1), 90, "mail\n21")
   text = describe_release(book, 1)
   expect text.contains("Agreed for the week of 2026-01-12: mail\u{fffd}21\n")
   expect text.contains("Shortages, which the next schedule may reduce:\n  10 short")
@@ -135,7 +136,7 @@ test "the shutdown weeks come last, in order, from the release's own on" {
 test "history remarks on a change of safety stock, after the count and before the rest" {
   var book = Book.new(sample_terms())
   book.issue(in_week(0), steady(100), given: safety_stock_of(0))
-  late = Dates { ..in_week(0), entered: in_week(0, 1).entered }
+  late = in_week(0, entered: sample_date(0, 1))
   book.issue(late, steady(100), given: Adjustments { count: 15, safety_stock: 1200 })
   book.issue(in_week(1), steady(100), given: safety_stock_of(1200))
   book.issue(in_week(1), steady(100), given: safety_stock_of(0))

@@ -1,8 +1,9 @@
 // Runs random weeks of work through the real commands, and compares them with the slow model.
 
 import server/scenarios { run_command, write_file }
+import /src/helpers { sample_date }
 import /src/main { output_of, run_after_dry_run, run_without_saving, with_tool }
-import /src/model { Request, date_of, plain_lines }
+import /src/model { Request, plain_lines }
 import /src/random_work { Setup, Step, play }
 
 // Writes the files that the request needs, and returns its command line.
@@ -14,7 +15,7 @@ fn command_for(request: Request) -> Text {
       if demand.goes_beyond { rows.add("2026-03-02,0\n") }
       for week, listed in demand.by_week {
         parts = listed else continue
-        rows.add("{date_of(7 * week + 6)},{parts / 3}\n{date_of(7 * week)},{parts - parts / 3}\n")
+        rows.add("{sample_date(week, 6)},{parts / 3}\n{sample_date(week)},{parts - parts / 3}\n")
       }
 
       for receipt in receipts {
@@ -23,7 +24,7 @@ fn command_for(request: Request) -> Text {
 
       write_file("demand", rows)
       write_file("receipts", notes)
-      var command = "issue book --demand demand --receipts receipts --date {date_of(day)}"
+      var command = "issue book --demand demand --receipts receipts --date {sample_date(day: day)}"
       if given.count is some(parts) { command.add(" --count {parts}") }
       if given.safety_stock is some(parts) { command.add(" --safety {parts}") }
       if given.shutdown_days is some(days) {
@@ -33,7 +34,7 @@ fn command_for(request: Request) -> Text {
 
       command
     }
-    :agree(day, about_day, parts) => "agree book --week {date_of(about_day)} --quantity {parts} --reference mail --date {date_of(day)}"
+    :agree(day, about_day, parts) => "agree book --week {sample_date(day: about_day)} --quantity {parts} --reference mail --date {sample_date(day: day)}"
   }
 }
 
