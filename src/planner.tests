@@ -40,35 +40,9 @@ fn every_schedule(allowances: [Allowance]) -> List<List<Int>> {
   schedules
 }
 
-test "no other schedule is less short, or as good with fewer packs by any week" (
-  weeks: [SmallWeek; 4],
-) {
-  allowances = weeks.map(week => between(week.least, week.least + week.room))
-  var needs = List<Need>()
-  for week in weeks { needs.push(week.need) }
-
-  chosen = plan(allowances, needs)
-  for other in every_schedule(allowances) {
-    var is_as_good = true, has_fewer = false
-    for week, need in needs {
-      ours = chosen[..week + 1].sum()
-      theirs = other[..week + 1].sum()
-      expect min(ours, need) >= min(theirs, need)
-      if min(theirs, need) < min(ours, need) { is_as_good = false }
-      if theirs < ours { has_fewer = true }
-    }
-
-    expect not (is_as_good and has_fewer)
-  }
-}
-
-test "no schedule that meets as many needs has the supplier bring less, given what has arrived" (
-  weeks: [SmallWeek; 4],
-  arrived: SmallNeed,
-) {
-  allowances = weeks.map(week => between(week.least, week.least + week.room))
-  needs: List<Need> = weeks.map(week => week.need)
-  chosen = plan_after(allowances, needs, arrived)
+// Tries every allowed schedule. Counting the packs that have arrived, none may be less short than
+// the chosen one, or meet as many needs with the supplier bringing less by some week.
+fn expect_best(chosen: [Packs], allowances: [Allowance], needs: [Need], arrived: Int) {
   for other in every_schedule(allowances) {
     var is_as_good = true, brings_less = false
     for week, need in needs {
@@ -81,4 +55,24 @@ test "no schedule that meets as many needs has the supplier bring less, given wh
 
     expect not (is_as_good and brings_less)
   }
+}
+
+fn allowances_and_needs(weeks: [SmallWeek]) -> (List<Allowance>, List<Need>) {
+  needs: List<Need> = weeks.map(week => week.need)
+  (weeks.map(week => between(week.least, week.least + week.room)), needs)
+}
+
+test "no other schedule is less short, or as good with fewer packs by any week" (
+  weeks: [SmallWeek; 4],
+) {
+  (allowances, needs) = allowances_and_needs(weeks)
+  expect_best(plan(allowances, needs), allowances, needs, arrived: 0)
+}
+
+test "no schedule that meets as many needs has the supplier bring less, given what has arrived" (
+  weeks: [SmallWeek; 4],
+  arrived: SmallNeed,
+) {
+  (allowances, needs) = allowances_and_needs(weeks)
+  expect_best(plan_after(allowances, needs, arrived), allowances, needs, arrived)
 }
