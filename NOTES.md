@@ -56,8 +56,6 @@ These are the ones that neither SPEC.md nor README.md gives.
   it, back to the counted week.
 - After the agreement ends, `issue` still records receipts.
 - The same count in a later week is a new count. A count can be replaced, but not withdrawn.
-- A surplus stays a surplus even if a count finds that its parts are gone. So the schedule calls those
-  parts off before the supplier has to bring any more.
 
 **Material and costs**
 
