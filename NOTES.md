@@ -29,7 +29,6 @@ These are the ones that neither SPEC.md nor README.md gives.
 
 **Dates**
 
-- Every week begins on the weekday of the agreement's start, and "today" is the local date.
 - During the week in which a book's first release is entered, rules 1, 2 and 9 go by the dates given.
 - No release may be dated before the last one. An agreement may be dated back that far at any time.
 - A command that would repeat the last release, on the same date, makes no new one.
