@@ -139,8 +139,8 @@ fn refuse_missing_columns(names: [Text], used: [Text]) {
 }
 
 // One more row among those left out would go unnoticed, so the reader's row has to be plainly
-// another part's, or else empty.
-fn refuse_doubtful_part(reader: csv.Reader, named: Str, part: Str, part_key: Str) {
+// another part's, or else empty. It's inline because most of a large file's rows may come here.
+inline fn refuse_doubtful_part(reader: csv.Reader, named: Str, part: Str, part_key: Str) {
   if spelling.looks_blank(named) {
     if not reader.row.all(cell => cell.is_blank()) { fail Problem.no_part(reader.line) }
   } else if spelling.key(named) == part_key {
